@@ -1,0 +1,61 @@
+// Compares titles and authors, which each catalog and each entrant writes in its own way.
+import text_search
+import unicode
+
+// Returns the words in lower case, without accents or punctuation.
+fn plain_words(text: Str) -> List<Text> {
+  plain = text_search.fold(text).replace("&", " and ").replace("'", "").replace("’", "")
+  unicode
+    .split_where(plain, c => c.is_space() or unicode.is_punctuation_or_symbol(c))
+    .filter_map(word => if word.is_empty() { none } else { some(copy word) })
+}
+
+// A title in a form for comparing. `subtitle` is empty if there's none.
+pub data TitleKey { main: Text, subtitle: Text }
+
+pub fn title_key(title: Str) -> TitleKey {
+  (main, subtitle) = title.cut(':')
+  words = plain_words(main)
+  TitleKey {
+    main: match words {
+      [] => main.trim()  // The title is all punctuation.
+      ["the" | "a" | "an", _, ..] => words[1..].join(" ")
+      else => words.join(" ")
+    },
+    subtitle: plain_words(subtitle else "").join(" "),
+  }
+}
+
+// A subtitle is often left off, but two different ones are usually two volumes of a series.
+pub fn TitleKey.matches(self, other: TitleKey) -> Bool {
+  @main == other.main
+    and (@subtitle == other.subtitle or @subtitle.is_empty() or other.subtitle.is_empty())
+}
+
+// Ignores the order of the names and any dates of birth, as in "Marsh, Ada, 1961-". Returns none if
+// that leaves no name.
+pub fn author_key(author: Str) -> Text? {
+  names = plain_words(author).filter(word => not word.bytes.all(byte => byte.is_digit()))
+  if names.is_empty() { none } else { names.sorted().join(" ") }
+}
+
+fn titles_match(a: Str, b: Str) -> Bool { title_key(a).matches(title_key(b)) }
+
+test "titles match whatever their case, accents, punctuation and leading article" {
+  expect titles_match("The Café at World's End", "CAFE AT WORLD’S END.")
+  expect titles_match("Salt & Iron", "Salt and iron : a novel")
+  expect titles_match("Соль", "СОЛЬ")
+}
+
+test "different titles don't match" {
+  expect not titles_match("Tides: Book One", "Tides: Book Two")
+  expect not titles_match("Salt", "Salt Road")
+  expect not titles_match("?", "!")
+  expect not titles_match("A", "The")
+}
+
+test "an author is the same in either order" {
+  expect author_key("Marsh, Ada, 1961-") == author_key("Ada Marsh")
+  expect author_key("Ada Marsh") != author_key("Ida Marsh")
+  expect author_key(each("", " - ")) is none
+}
