@@ -45,6 +45,7 @@ pub data Record {
   title: Text,
   title_key: names.TitleKey,
   authors: List<Text>,
+  author_keys: List<Text>,
   format: Text?,
   published: Text?,  // as the catalog wrote it
   links: List<Link>,
@@ -94,6 +95,7 @@ pub fn SentRecord.received_from(self, source: Source) -> Record {
     title: @title,
     title_key: names.title_key(@title),
     authors: @authors,
+    author_keys: @authors.filter_map(author => names.author_key(author)),
     format: unless_blank(@format),
     published: unless_blank(@published),
     links,

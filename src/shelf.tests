@@ -1,0 +1,35 @@
+import ./records { SentRecord }
+import ./samples { book, link, link_by_id, number, received }
+
+fn dating_of(national: Str, publishers: Str) -> Dating {
+  shelf = Shelf.of(received([book(1, "Salt", national)], [book(1, "Salt", publishers)]))
+  shelf.edition(:isbn(number(1))).dating()
+}
+
+test "an edition has each catalog's record of its ISBN, once" {
+  salt = book(1, "Salt", "2026")
+  shelf = Shelf.of(received([salt, book(2, "Salt", "2026"), salt], [salt]))
+  expect shelf.edition(:isbn(number(1))).records.map(record => record.source.name).join(" ")
+    == "national publishers"
+}
+
+test "a link can be followed from either end" {
+  shelf = Shelf.of(received([book(1, "Tales", "2026", [link("contains", 2)])]))
+  expect shelf.links_from(:isbn(number(1))) == [Link { relation: :piece, target: :isbn(number(2)) }]
+  expect shelf.links_from(:isbn(number(2)))
+    == [Link { relation: :collection, target: :isbn(number(1)) }]
+}
+
+test "a link by id stays within its own catalog" {
+  reissue = book(1, "Salt", "2026", [link_by_id("reissue", 2)])
+  unrelated = SentRecord { ..book(3, "Iron", "1970"), id: "2" }
+  shelf = Shelf.of(received([reissue, book(2, "Salt", "1998")], [unrelated]))
+  expect shelf.links_from(:isbn(number(1)))
+    == [Link { relation: :same_text, target: :isbn(number(2)) }]
+}
+
+test "a missing date leaves the other catalog's standing, but an unreadable one doesn't" {
+  expect dating_of("", "2026").days == dates.whole_year(2026)
+  expect dating_of("c1998", "2026").days == dates.any_day()
+  expect dating_of("1998", "2026").is_disputed
+}
