@@ -1,0 +1,87 @@
+// Asks one catalog for records over HTTP, and remembers its answers for the rest of the run.
+import error
+import json { Json }
+import tasks
+import web
+import ./isbn { Isbn }
+import ./records { Record, SentRecord, Source }
+
+const calls_at_once = 4
+
+// After this many lookups fail in a row, the catalog is taken to be down. Otherwise hundreds of
+// entries would wait for hours on one that hangs.
+const failures_until_down = 16
+
+pub type Query = isbn(Isbn) | id(Text) | author(Text)
+
+table Query.subject(self) -> Text {
+  :isbn(number) => "ISBN {number}"
+  :id(id)       => "record {id}"
+  :author(name) => "the books of {name}"
+}
+
+// `failed` holds a message for the secretary.
+pub type Answer = found(List<Frozen<Record>>) | failed(Text)
+
+pub type Catalog {
+  pub readonly source: Source,
+  api: web.Client,
+  answers: Map<Query, Answer> = Map(),
+  failures_in_a_row: Int = 0,
+}
+
+pub fn at(source: Source, url: Url) -> Catalog {
+  retry = web.Retry { max_attempts: 3, statuses: [429, 500, 502, 503, 504] }
+  Catalog { source, api: web.Client { site: web.site(url), retry } }
+}
+
+// Looks up those of the queries that haven't been looked up before.
+pub fn Catalog.ask(edit self, queries: [Query]) {
+  fresh = Set.of(queries.filter(query => not @answers.has(query))).keys()
+  for batch in fresh.chunks(failures_until_down) {
+    if @failures_in_a_row >= failures_until_down {
+      for query in batch { @answers[query] = :failed("the {@source.label} is down") }
+      continue
+    }
+
+    answers = tasks.map(batch, max_tasks: calls_at_once, query => @look_up(query))
+    for index, answer in answers {
+      @failures_in_a_row = if answer is :failed(_) { @failures_in_a_row + 1 } else { 0 }
+      @answers[batch[index]] = answer
+    }
+  }
+}
+
+pub fn Catalog.answer(self, query: Query) -> read Answer {
+  @answers.get(query) else panic("the query has been asked")
+}
+
+fn Catalog.look_up(self, query: Query) -> Answer {
+  found = @all_pages(query) catch e {
+    return :failed("the {@source.label} failed on {query.subject()}: {e.operator_message()}")
+  }
+
+  :found(found)
+}
+
+// `editions` has no default, and a 404 is a failure, so that a wrong address or an error page can't
+// pass for a search that found nothing.
+data Page is Json { editions: List<SentRecord>, next: Text? }
+
+fn Catalog.all_pages(self, query: Query) -> List<Frozen<Record>> {
+  search: Url = match query {
+    :isbn(number) => "/editions?isbn={number}"
+    :id(id) => "/editions?id={id}"
+    :author(name) => "/editions?author={name}"
+  }
+
+  var found = List<Frozen<Record>>(), cursors = Set<Text>(), cursor: Text? = none
+  loop {
+    page = @api.get_json<Page>(search.add_query_param("page", cursor))
+    for sent in page.editions { found.push(Frozen.of(sent.received_from(@source))) }
+    next = page.next else return found
+    if next.is_empty() { return found }
+    if not cursors.add(next) { fail error.new(502, "its pages go around in a circle") }
+    cursor = next
+  }
+}

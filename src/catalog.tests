@@ -1,0 +1,42 @@
+const salt = `{"editions": [{"id": "n1", "title": "Salt"}], "next": "p 2"}`
+const iron = `{"editions": [{"id": "n2", "title": "Iron"}]}`
+
+// Asks for one author's books twice, and returns their titles or the failure.
+fn ask_twice(edit http: web.FakeHttp) -> Text {
+  var catalog = at(:national, "https://catalog.example")
+  query = Query.author("Ada & Bo")
+  with Http = edit http {
+    catalog.ask([query, query])
+    catalog.ask([query])
+  }
+
+  match catalog.answer(query) {
+    :found(found) => found.map(record => record.title).join(" ")
+    :failed(message) => message
+  }
+}
+
+test "every page is read, once" {
+  var http = web.FakeHttp { replies: [web.reply(200, salt), web.reply(200, iron)] }
+  expect ask_twice(edit http) == "Salt Iron"
+  expect http.sent.size == 2
+}
+
+test "a passing failure is tried again" {
+  var http = web.FakeHttp { replies: [web.reply(each(429, 500, 503)), web.reply(200, iron)] }
+  expect ask_twice(edit http) == "Iron"
+}
+
+test "a bad page spoils the whole answer" {
+  bad = each(web.reply(404), web.reply(200, "\{\}"), web.reply(200, "<html>"), web.reply(200, salt))
+  var http = web.FakeHttp { replies: [web.reply(200, salt), bad] }
+  expect ask_twice(edit http).starts_with("the national catalog failed on the books of Ada & Bo: ")
+}
+
+test "a catalog that keeps failing is left alone" {
+  var http = web.FakeHttp { replies: List.filled_by(100, _ => web.reply(404)) }
+  var catalog = at(:publishers, "https://catalog.example")
+  with Http = edit http { catalog.ask(List.filled_by(100, n => Query.id("{n}"))) }
+  expect http.sent.size == 16
+  expect catalog.answer(:id("99")) == :failed("the publishers' database is down")
+}
