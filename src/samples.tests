@@ -8,7 +8,9 @@ pub fn number(n: Int) -> Isbn {
 
 pub fn link(relation: Str, n: Int) -> SentLink { SentLink { relation, id: none, isbn: number(n) } }
 
-pub fn link_by_id(relation: Str, n: Int) -> SentLink { SentLink { relation, id: "{n}", isbn: none } }
+pub fn link_by_id(relation: Str, n: Int) -> SentLink {
+  SentLink { relation, id: "{n}", isbn: none }
+}
 
 pub fn book(
   n: Int,
