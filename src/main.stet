@@ -1,4 +1,4 @@
-// eligibility ENTRIES.csv
+// eligibility ENTRIES [--period DATES]
 //
 // Sorts a book prize's entries into eligible, ineligible and doubtful lists. CATALOG_URL and
 // PUBLISHERS_URL say where the national catalog and the publishers' database are.
@@ -19,9 +19,10 @@ import ./search
 // Set CATALOG_URL and PUBLISHERS_URL to the addresses of the two catalogs.
 data Options {
   file: cli.File,  // a CSV file with the columns title, author and isbn
+  period: Text?,   // the prize period, as in 2026 or 2025-10/2026-09, if it isn't this year
 }
 
-Options is cli.Cli { file as "ENTRIES" }
+Options is cli.Cli { file as "ENTRIES", period as "--period DATES" }
 
 // The ways that a run can fail. Each one holds the message for the user.
 type Failure = unfinished(Text) | cannot_start(Text) | output_lost(Text)
@@ -33,9 +34,19 @@ fn connect() -> List<Catalog> {
   [catalog.at(:national, national), catalog.at(:publishers, publishers)]
 }
 
+fn prize_period(options: Options) -> dates.Span {
+  written = options.period else {
+    year = dates.Year.of(time.date(Clock.now()).year) else panic("the clock is in range")
+    return dates.whole_year(year)
+  }
+
+  dates.parse(written) else fail Failure.cannot_start(
+    "--period takes a year, or a range such as 2025-10/2026-09 or 2025-10-15/2026-10-14"
+  )
+}
+
 fn run(options: Options) {
-  year = dates.Year.of(time.date(Clock.now()).year) else panic("the clock is in range")
-  period = dates.whole_year(year)
+  period = prize_period(options)
   var catalogs = connect() catch e { fail Failure.cannot_start("{e}") }
   submitted = entries.parse(io.read_text(options.file.path())) catch e {
     fail Failure.cannot_start("can't read the entries: {e}")

@@ -113,6 +113,29 @@ test "the judges get three lists, each book with its deciding edition" {
   })
 }
 
+test "the secretary can name another period, which a vague date may straddle" {
+  with_catalogs([book(1, "Salt", "2026-10")], [], () => {
+    enter([(1, "Salt")])
+    (period, said) = each(
+      ("2026", "First published within"),
+      ("2026-10/2027-09", "First published within"),
+      ("2026-11/2027-10", "First published before"),
+      ("2025-10/2026-09", "Not published until after"),
+      ("2026-10-02/2027-10-01", "May have been published before"),
+      ("2025-10-31/2026-10-30", "May not be published until after"),
+    )
+    expect run_command("entries --period {period}").stdout.contains(said)
+  })
+}
+
+test "a period that isn't one is refused" {
+  with_catalogs([], [], () => {
+    enter([(1, "Salt")])
+    run = run_command("entries --period {each("26", "2027/2026", "2026-02-30")}")
+    expect run.exit_code == 2 and run.stdout == "" and run.stderr.contains("--period takes")
+  })
+}
+
 test "each doubt is explained" {
   salt = book(1, "Salt", "2027")
   (other, doubt) = each(
