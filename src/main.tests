@@ -93,6 +93,8 @@ test "the judges get three lists, each book with its deciding edition" {
       First published before the prize period.
       Deciding edition: "Rust" by Bo Lind, hardback, record 3 in the national catalog
         national catalog, record 3: 1998
+      Reissue: it came out earlier as "Rust" by Bo Lind, hardback, record 3 in the national catalog (national catalog: 1998)
+      Retitled: it's also "Rust" by Bo Lind, hardback, record 3 in the national catalog (national catalog: 1998)
 
     DOUBTFUL (2)
 
@@ -102,6 +104,7 @@ test "the judges get three lists, each book with its deciding edition" {
         national catalog, record 5: 2026
         publishers' database, record 5: 2027-01
       Doubt: the records disagree on that edition's date.
+      Disputed date: "Tin" by Ada Marsh, ISBN 9780000000057 (national catalog: 2026; publishers' database: 2027-01)
 
     Row 5: "Lead" by Ada Marsh, ISBN 9780000000064
       Neither catalog has this ISBN.
@@ -148,6 +151,20 @@ test "each doubt is explained" {
     (book(2, "Salt", "2026/2027", [link("reissue", 1)]), "both inside and outside"),
   )
   expect_said([salt], [other], doubt)
+}
+
+test "two editions of one work are both listed, and point to each other" {
+  with_catalogs(
+    [book(1, "Salt", "2027", [link("other_format", 2)]), book(2, "Salt", "2027")],
+    [],
+    () => {
+      enter([(1, "Salt"), (2, "Salt")])
+      report = run_command("entries").stdout
+      expect report.contains("\nELIGIBLE (2)")
+      expect report.contains("Entered twice: row 3 is the same work\n\nRow 3:")
+      expect report.contains("Entered twice: row 2 is the same work\n\nINELIGIBLE")
+    },
+  )
 }
 
 test "a title can't forge a line of the report" {

@@ -3,25 +3,30 @@ import printf
 import ./dates { Span }
 import ./eligibility { Finding }
 import ./entries { Entry }
+import ./flags { EnteredRows, Flag }
 import ./rulings { Lists, Ruling }
 import ./shelf { Edition }
 import ./works { Tie }
 
 pub fn text(lists: Lists, period: Span) -> Text {
+  entered = flags.entered_rows(lists.eligible + lists.ineligible + lists.doubtful)
   var lines: List<Text> = ["Prize period: {period.first} to {period.last}"]
-  lines += section("ELIGIBLE", lists.eligible, period)
-  lines += section("INELIGIBLE", lists.ineligible, period)
-  lines += section("DOUBTFUL", lists.doubtful, period)
+  lines += section("ELIGIBLE", lists.eligible, period, entered)
+  lines += section("INELIGIBLE", lists.ineligible, period, entered)
+  lines += section("DOUBTFUL", lists.doubtful, period, entered)
 
   // A line break in a title could otherwise forge an entry.
   lines.map(line => printf.replace_control_chars(line) + "\n").join("")
 }
 
-fn section(name: Str, list: [Ruling], period: Span) -> List<Text> {
+fn section(name: Str, list: [Ruling], period: Span, entered: EnteredRows) -> List<Text> {
   var lines: List<Text> = ["", "{name} ({list.size})"]
   for ruling in list {
     lines += ["", heading(ruling.entry)]
     lines += explanation(ruling, period).map(line => "  {line}")
+    if ruling.grounds is :dated(family, _) {
+      lines += flags.of(ruling.entry.row, family, entered).map(flag => "  {worded(flag)}")
+    }
   }
 
   lines
@@ -111,4 +116,22 @@ fn doubt_about_date(edition: Edition, period: Span) -> Str? {
   if dating.is_disputed { return "the records disagree on that edition's date." }
   if dating.days == dates.any_day() { return "that edition's date is missing or can't be read." }
   "that edition's date could mean days both inside and outside the period."
+}
+
+fn worded(flag: Flag) -> Text {
+  match flag {
+    :reissue(edition) => "Reissue: it came out earlier as {with_dates(edition)}"
+    :translation(edition) => "Translation: it came out earlier as {with_dates(edition)}"
+    :collected(edition) => "Collected: it came out earlier in {with_dates(edition)}"
+    :retitled(edition) => "Retitled: it's also {with_dates(edition)}"
+    :disputed(edition) => "Disputed date: {with_dates(edition)}"
+    :also_entered(row) => "Entered twice: row {row} is the same work"
+  }
+}
+
+fn with_dates(edition: Edition) -> Text {
+  stated = edition.records.filter_map(
+    record => record.published.map(date => "{record.source.label}: {date}")
+  )
+  "{described(edition)} ({if stated.is_empty() { "no date" } else { stated.join("; ") }})"
 }

@@ -66,7 +66,7 @@ pub fn rule(entry: Entry, evidence: Evidence, period: Span) -> Ruling {
 fn weigh(title: Str, family: Family, period: Span) -> Grounds {
   entered = family[0].edition
   if entered.records.is_empty() { return :not_found }
-  if not is_called(entered, title) { return :other_title(entered) }
+  if not entered.is_called(names.title_key(title)) { return :other_title(entered) }
 
   appearances = family.map(relative => Appearance {
     days: relative.edition.dating().days,
@@ -74,11 +74,6 @@ fn weigh(title: Str, family: Family, period: Span) -> Grounds {
   })
 
   :dated(family, eligibility.decide(appearances, period))
-}
-
-fn is_called(edition: Edition, title: Str) -> Bool {
-  key = names.title_key(title)
-  edition.records.any(record => record.title_key.matches(key))
 }
 
 pub data Lists { eligible: List<Ruling>, ineligible: List<Ruling>, doubtful: List<Ruling> }

@@ -6,6 +6,10 @@ import ./records { EditionId, Link, Record }
 // An edition has no records if a link names it but neither catalog has it.
 pub data Edition { id: EditionId, records: List<Frozen<Record>> }
 
+pub fn Edition.is_called(self, title: TitleKey) -> Bool {
+  @records.any(record => record.title_key.matches(title))
+}
+
 pub fn Edition.dating(self) -> Dating {
   written = @records.filter_map(record => record.published)
   stated = written.filter_map(text => dates.parse(text))
