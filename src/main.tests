@@ -2,8 +2,8 @@
 // test begins on 2027-03-01.
 import json
 import server/scenarios {
-  CommandResult, FakeResponse, PeerRequest, Peers, peer_address, run_command, start_command,
-  write_file,
+  CommandResult, FakeResponse, PeerRequest, Peers, peer_address, run_command, set_peer,
+  start_command, write_file,
 }
 import ./names
 import ./records { SentRecord }
@@ -13,12 +13,19 @@ with scenarios
 
 // ## The fake catalogs
 
-shared type Catalogs { national: List<SentRecord> = [], publishers: List<SentRecord> = [] }
+shared type Catalogs {
+  national: List<SentRecord> = [],
+  publishers: List<SentRecord> = [],
+  calls: Int = 0,
+  refused_call: Int? = none,
+}
 
 // Each page has two records, so that most searches by author take several.
 Catalogs is Peers {
   fn respond(edit self, request: PeerRequest) -> FakeResponse {
     expect request.route is ["GET", "editions"]
+    @calls += 1
+    if @refused_call == @calls { return FakeResponse { status: 403 } }
     held = if request.peer == "national" { @national } else { @publishers }
     found = held.filter(record => is_asked_for(record, request.query))
     start = (request.query.get("page") else "0").to_int() else panic("the page is one of ours")
@@ -27,6 +34,8 @@ Catalogs is Peers {
     FakeResponse { body: page.finish() }
   }
 }
+
+with Peers = Catalogs {}
 
 fn is_asked_for(record: SentRecord, query: Map<Text, Text>) -> Bool {
   if query.get("id") is some(id) { return record.id == id }
@@ -40,9 +49,9 @@ fn with_catalogs(national: [SentRecord], publishers: [SentRecord], scene: fn()) 
     "CATALOG_URL={peer_address("national")}",
     "PUBLISHERS_URL={peer_address("publishers")}",
   ]
-  with Peers = Catalogs { national: copy national, publishers: copy publishers } {
-    scenarios.run(main, autostart: false, settings: variables, scene)
-  }
+  Peers.national = copy national
+  Peers.publishers = copy publishers
+  scenarios.run(main, autostart: false, settings: variables, scene)
 }
 
 // Writes the file "entries", with one of Ada Marsh's books in each row.
@@ -191,5 +200,87 @@ test "lists that can't be written aren't taken for a success" {
     process = start_command("entries")
     process.close_output()
     expect process.wait_for_exit(1m) == 3
+  })
+}
+
+// ## Catalogs that fail
+
+// Each of rows 3 to 5 gets its verdict from one record that only one lookup returns.
+fn with_tricky_entries(scene: fn()) {
+  national = [
+    book(1, "Salt", "2027"),
+    book(2, "Iron", "2027"),
+    book(3, "Tin", "2026"),
+    book(4, "Lead", "2027", [link_by_id("translation", 6)]),
+    SentRecord { ..book(6, "Plomb", "1998", author: "Bo Lind"), isbn: none },
+  ]
+  publishers = [
+    book(1, "Salt", "2027"),
+    book(2, "Iron", "2027"),
+    book(3, "Tin", "2027", author: "Cy Voss"),
+    book(5, "Rust", "1998", [link("retitled", 2)]),
+  ]
+  with_catalogs(national, publishers, () => {
+    enter([(1, "Salt"), (2, "Iron"), (3, "Tin"), (4, "Lead")])
+    scene()
+  })
+}
+
+// Returns the name of each list that has this row.
+fn lists_with(row: Int, report: Str) -> List<Text> {
+  var lists = List<Text>(), current = ""
+  for line in report.lines() {
+    (word, _) = line.cut(' ')
+    if word is "ELIGIBLE" | "INELIGIBLE" | "DOUBTFUL" { current = word }
+    if line.starts_with("Row {row}:") { lists.push(current) }
+  }
+
+  lists
+}
+
+// Every book is where it belongs, unless the run admits to a failure and calls the book doubtful.
+fn expect_no_wrong_verdict(run: CommandResult) {
+  is_unfinished = run.stdout.contains("The search wasn't finished")
+  expect run.exit_code == if is_unfinished { 1 } else { 0 }
+  for (row, right) in [(2, "ELIGIBLE"), (3, "INELIGIBLE"), (4, "DOUBTFUL"), (5, "INELIGIBLE")] {
+    listed = lists_with(row, run.stdout).join(" ")
+    expect listed == right or (is_unfinished and listed == "DOUBTFUL")
+  }
+}
+
+test "a catalog that's down leaves every book doubtful" {
+  with_tricky_entries(() => {
+    set_peer(each("national", "publishers"), each(:status(404), :status(503), :stall, :drop, :down))
+    run = run_command("entries")
+    expect run.exit_code == 1 and run.stdout.contains("DOUBTFUL (4)")
+    expect run.stderr.ends_with(
+      "eligibility: a catalog didn't answer, which left 4 entries doubtful\n"
+    )
+  })
+}
+
+test "if any one call is refused, the run says so and no book gets a wrong verdict" {
+  with_tricky_entries(() => {
+    expect run_command("entries").exit_code == 0
+    calls_in_a_run = Peers.calls
+    for call in 1..=calls_in_a_run {
+      Peers.refused_call = Peers.calls + call
+      run = run_command("entries")
+      expect run.exit_code == 1
+      expect_no_wrong_verdict(run)
+    }
+  })
+}
+
+test "whichever calls fail, no book gets a wrong verdict" {
+  with_tricky_entries(() => {
+    set_peer(each("national", "publishers"), :flaky(40))
+    expect_no_wrong_verdict(simulate(only: [], () => run_command("entries")))
+
+    set_peer("national", :ok)
+    set_peer("publishers", :ok)
+    run = run_command("entries")
+    expect run.exit_code == 0
+    expect_no_wrong_verdict(run)
   })
 }
