@@ -15,3 +15,16 @@
 5. A catalog that fails to answer can make a book doubtful, but never eligible or ineligible.
 6. Two books don't become one work by sharing a collection.
 7. Every eligible or ineligible book cites an edition that it certainly appeared in, and whose date bears the verdict out.
+
+## Other rules that a user would notice
+- An entry is doubtful, and cites no edition, if it has no valid ISBN, if neither catalog has its ISBN, or if its search wasn't finished. It's also doubtful if the catalogs give its ISBN another title.
+- A book that first appears after the prize period is ineligible. One that's announced for later in the period is eligible.
+- A book that appeared earlier in a collection is ineligible. If only another edition of that collection is old enough, it's doubtful, since the contents may have changed.
+- Dates for one edition that have a day in common narrow each other down, as 2026 and 2026-03-05 do. Disputed dates could mean any day from the earliest to the latest.
+- An edition could be from any day if none of its records has a date, if any has one that can't be read (such as c1998, 0000 or 9999), or if a link names it and no record is found. That keeps a book from being eligible.
+- Titles match whatever their case, accents, punctuation and leading "a", "an" or "the". A subtitle may be left off, but two different subtitles don't match.
+- Authors match whatever the order of their names and any dates of birth. Initials don't match full names.
+- A link that only the other edition has is found by searching for the author's books. So it's missed if that edition doesn't list an author of this work.
+- A work that's entered twice is listed twice, and each row is flagged with the other.
+- Each list is in the order of the file, and names entries by their spreadsheet rows. Empty rows and other columns are ignored. A row with the wrong number of cells stops the run.
+- Each catalog gets four calls at once. A call is tried up to three times, for 10 seconds each. Once 16 lookups in a row have failed, that catalog is taken to be down for the rest of the run.
