@@ -67,6 +67,12 @@ pub fn reconcile(stated: [Span]) -> Dating {
     }
   }
 
+  // Nor does a dispute reach beyond the dates that were given.
+  claim if result.is_disputed {
+    stated.any(span => span.first == result.days.first)
+      and stated.any(span => span.last == result.days.last)
+  }
+
   if stated.is_empty() { return Dating { days: any_day(), is_disputed: false } }
   firsts = stated.map(span => span.first)
   lasts = stated.map(span => span.last)

@@ -1,5 +1,6 @@
 // Groups the records of both catalogs into editions, and indexes the links between those.
-import ./dates { Dating }
+import time { Date }
+import ./dates { Dating, Span }
 import ./names { TitleKey }
 import ./records { EditionId, Link, Record }
 
@@ -10,9 +11,75 @@ pub fn Edition.is_called(self, title: TitleKey) -> Bool {
   @records.any(record => record.title_key.matches(title))
 }
 
+// Returns none if the record has no date, or one that can't be read.
+spec fn stated_days(record: Record) -> Span? { dates.parse(try record.published) }
+
 pub fn Edition.dating(self) -> Dating {
+  spec is_unreadable = any record in @records {
+    record.published is not none and stated_days(record) is none
+  }
+
+  claim if is_unreadable {
+    every day: Date { result.days.has(day) }
+  }
+
+  claim result.is_disputed == any a in @records {
+    any b in @records {
+      stated_days(a) is some(earlier) and stated_days(b) is some(later) and earlier.is_before(later)
+    }
+  }
+
+  // Dates that agree leave just the days that they all allow, which is any day if there are none.
+  claim if not result.is_disputed and not is_unreadable {
+    every day: Date {
+      result.days.has(day) == every record in @records {
+        if stated_days(record) is some(days) { days.has(day) }
+      }
+    }
+  }
+
+  // In a dispute, no record is believed over another.
+  claim if result.is_disputed {
+    every record in @records {
+      if stated_days(record) is some(days) {
+        result.days.first <= days.first and days.last <= result.days.last
+      }
+    }
+  }
+
+  claim if result.is_disputed and not is_unreadable {
+    @records.any(record => stated_days(record)?.first == result.days.first)
+      and @records.any(record => stated_days(record)?.last == result.days.last)
+  }
+
   written = @records.filter_map(record => record.published)
   stated = written.filter_map(text => dates.parse(text))
+  prove every text in written {
+    any record in @records { record.published == text }
+  }
+
+  prove every record in @records {
+    if record.published is some(text) { written.has(text) }
+  }
+
+  prove every days in stated {
+    any text in written { dates.parse(text) == days }
+  }
+
+  prove every text in written {
+    if dates.parse(text) is some(days) { stated.has(days) }
+  }
+
+  prove (stated.size < written.size) == any text in written { dates.parse(text) is none }
+  prove every days in stated {
+    any record in @records { stated_days(record) == days }
+  }
+
+  prove every record in @records {
+    if stated_days(record) is some(days) { stated.has(days) }
+  }
+
+  prove (stated.size < written.size) == is_unreadable
   dating = dates.reconcile(stated)
 
   // A date that can't be read, such as "c1998", may contradict the others in any way.

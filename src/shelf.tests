@@ -33,3 +33,22 @@ test "a missing date leaves the other catalog's standing, but an unreadable one 
   expect dating_of("c1998", "2026").days == dates.any_day()
   expect dating_of("1998", "2026").is_disputed
 }
+
+// A catalog may have several records of one ISBN, such as one for each printing.
+fn dating_of_printings(published: [Str]) -> Dating {
+  printings =
+    List.filled_by(published.size, n => SentRecord { ..book(1, "Salt", published[n]), id: "{n}" })
+  Shelf.of(received(printings)).edition(:isbn(number(1))).dating()
+}
+
+test "each record's date counts, wherever it comes among the edition's records" {
+  var published: List<Str> = ["2026", "2026", "", "2026"]
+  (odd, days, is_disputed) = each(
+    ("2026-03", dates.parse("2026-03"), false),
+    ("1998", dates.parse("1998/2026"), true),
+    ("c1998", some(dates.any_day()), false),
+  )
+  published.insert(each(0..=4), odd)
+  dating = dating_of_printings(published)
+  expect dating.days == days and dating.is_disputed == is_disputed
+}
