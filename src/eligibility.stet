@@ -25,6 +25,9 @@ pub fn decide(appearances: [Appearance], period: Span) -> Decision {
     == (not may_be_early
       and appearances.any(each => each.is_certain and each.days.last <= period.last))
 
+  // When a book may be either too early or too late, the judges are told of the first.
+  claim if result.finding is :maybe_late { not may_be_early }
+
   // The edition that's cited bears the finding out.
   claim match result.finding {
     :in_period => cited.is_certain and period.has(cited.days.first) and period.has(cited.days.last)

@@ -42,3 +42,14 @@ test "an ISBN that's unknown, or is another book's, decides nothing" {
   expect ruling([book(2, "Salt", "1998")]).grounds is :not_found
   expect ruling([book(1, "Iron", "1998")]).grounds is :other_title(_)
 }
+
+test "a later edition doesn't make a book too late, whichever one was entered" {
+  (entered, other) = each(("2026", "2027"), ("2027", "2026"))
+  books = [book(1, "Salt", entered, [link("other_format", 2)]), book(2, "Salt", other)]
+  expect ruling(books).verdict() == :eligible
+}
+
+test "a late book is ineligible, unless a suspected edition may be in time" {
+  expect ruling([book(1, "Salt", "2027")]).verdict() == :ineligible
+  expect ruling([book(1, "Salt", "2027"), book(2, "Salt", "2026")]).verdict() == :doubtful
+}
