@@ -17,7 +17,11 @@ pub table Kinship | is_certain: Bool {
 // With `is_collection`, the edition isn't the kin itself, but a collection that contains it.
 pub data Tie { kinship: Kinship, is_collection: Bool }
 
-pub fn Tie.is_same_work(self) -> Bool { @kinship.is_certain and not @is_collection }
+pub fn Tie.is_same_work(self) -> Bool {
+  claim result == (@kinship is :same_text | :translation and not @is_collection)
+
+  @kinship.is_certain and not @is_collection
+}
 
 // A lower rank is a closer tie.
 fn Tie.rank(self) -> (Bool, Bool, Int) { (not @kinship.is_certain, @is_collection, Int(@kinship)) }
@@ -32,6 +36,10 @@ fn Tie.after(self, step: Step) -> Tie? {
   claim if step is :same_title_and_author { not is_certain }
   claim if not @kinship.is_certain { not is_certain }
 
+  // Nor is the work certain to be in a piece, or in another edition of a collection.
+  claim if step is :link(:piece | :unknown) { not is_certain }
+  claim if @is_collection and step is :link(:same_text | :translation) { not is_certain }
+
   // No path goes into a collection and out again, to the other books in it.
   claim if step is :link(:collection) { result is some(next) and next.is_collection }
   claim if @is_collection and result is some(next) { next.is_collection }
@@ -40,6 +48,28 @@ fn Tie.after(self, step: Step) -> Tie? {
   // Other formats, retitlings and translations of a work are always that work.
   claim if @is_same_work() and step is :link(:same_text | :translation) {
     result is some(next) and next.is_same_work()
+  }
+
+  // No doubt is lost. The only steps that lead nowhere are out of a collection, or a guess that
+  // starts from something other than the work itself.
+  claim (result is none) == match step {
+    :link(:same_text | :translation | :collection) => false
+    :link(:piece) => @is_collection
+    :link(:unknown) | :same_title_and_author => not @is_same_work()
+  }
+
+  // No doubt is made up, and the one that the judges are told of is the first on the path.
+  claim if result is some(next) {
+    next.is_collection == (@is_collection or step is :link(:collection))
+      and next.kinship == match step {
+        _ if not @kinship.is_certain => @kinship
+        :link(:same_text | :translation) if @is_collection => :other_selection
+        :link(:same_text | :collection) => @kinship
+        :link(:translation) => :translation
+        :link(:piece) => :piece
+        :link(:unknown) => :unknown_link
+        :same_title_and_author => :namesake
+      }
   }
 
   match step {

@@ -1,3 +1,4 @@
+import ./model
 import ./records { SentRecord }
 import ./samples { book, link, number, received }
 
@@ -57,7 +58,28 @@ test "a link of an unknown kind is a suspicion, and a second one is nothing" {
   ]) == "2 unknown_link"
 }
 
-// ## A plain model, for any small catalog
+test "a translation has namesakes of its own, and a namesake has translations" {
+  expect relatives([
+    book(1, "Salt", "2026", [link("translation", 2)]),
+    book(2, "Sel", "2026"),
+    book(3, "Sel", "2026", [link("translation", 4)]),
+    book(4, "Salz", "1998"),
+  ]) == "2 translation, 3 namesake, 4 namesake"
+}
+
+test "a namesake may share any author, even one that only the entrant names" {
+  expect relatives([
+    book(1, "Salt", "2026", author: "Bo Lind"),
+    SentRecord { ..book(2, "Salt", "1998"), authors: ["Cy Voss", "Bo Lind"] },
+    book(3, "Salt", "1998", author: "Ada Marsh"),
+  ]) == "2 namesake, 3 namesake"
+}
+
+test "another volume of a series isn't a namesake" {
+  expect relatives([book(1, "Salt: Book Two", "2026"), book(2, "Salt: Book One", "1998")]) == ""
+}
+
+// ## Plain models, for any small catalog
 
 type Book = Int where 0 <= it < 5
 type Kind = other_format | retitled | translation | contains | collected_in | series | abridges
@@ -104,4 +126,19 @@ test "the work and its collections are just what the links say, whatever the tit
     expect ties.any(tie => tie.is_same_work()) == work.has(n)
     expect ties.any(tie => tie.kinship.is_certain) == holders.has(n)
   }
+}
+
+test "each edition gets just the tie that the model gives it, doubts included" (seed: u64) {
+  for world in model.worlds(seed) {
+    family = family_of(number(0), world.entrant.written, Shelf.of(model.received(world.cards)))
+    expected = model.ties(world.cards, world.entrant)
+    expect model.ties_in(family) == expected
+    expect family.size == expected.size
+  }
+}
+
+test "the random catalogs give rise to every kind of tie" {
+  found =
+    model.worlds(1, count: 1000).flat_map(world => model.ties(world.cards, world.entrant).values())
+  expect Set.of(found).size == 11
 }
