@@ -1,6 +1,7 @@
 // Small random catalogs, and a slow, plain model of what the program should make of them. The model
 // follows NOTES.md and README.md, and calls none of the code that it checks.
 import random
+import ./catalog { Query }
 import ./records { EditionId, Record, SentLink, SentRecord, Source }
 import ./samples { number }
 import ./works { Family }
@@ -222,4 +223,49 @@ pub fn ties_in(family: Family) -> Map<EditionId, Text> {
       "{if each.tie.is_collection { "in " } else { "" }}{each.tie.kinship.name}",
     ),
   )
+}
+
+// ## What gets looked up
+
+pub type Asked = Set<(Source, Query)>
+
+// These catalogs know an author only by the exact spelling, so that each one has to be asked for.
+pub fn Card.answers(self, source: Source, query: Query) -> Bool {
+  @source == source and match query {
+    :isbn(wanted) => @isbn is some(n) and number(n) == wanted
+    :id(id) => "{@id}" == id
+    :author(name) => @authors.any(author => author.written == name)
+  }
+}
+
+pub fn found_by(asked: Asked, cards: [Card]) -> List<Card> {
+  cards.filter(card => asked.any(((source, query)) => card.answers(source, query)))
+}
+
+fn worth_asking(found: [Card], entrant: Author) -> Asked {
+  var asked = Asked(), authors: List<Author> = [entrant]
+  for edition, tie in ties(found, entrant) {
+    cards = found.filter(card => card.edition() == edition)
+    if not tie.starts_with("in ") { authors += cards.flat_map(card => card.authors) }
+    if edition is :isbn(wanted) {
+      asked.extend([(:national, :isbn(wanted)), (:publishers, :isbn(wanted))])
+    }
+
+    if edition is :record(source, id) and cards.is_empty() { asked.add((source, :id(id))) }
+  }
+
+  for author in authors.filter(author => author.person is not none) {
+    asked.extend([(:national, :author(author.written)), (:publishers, :author(author.written))])
+  }
+
+  asked
+}
+
+pub fn World.lookups(self) -> Asked {
+  var asked = Asked()
+  loop {
+    wanted = worth_asking(found_by(asked, @cards), @entrant)
+    if asked.has_all(wanted) { return asked }
+    asked.add_all(wanted)
+  }
 }
