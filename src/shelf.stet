@@ -2,7 +2,7 @@
 import time { Date }
 import ./dates { Dating, Span }
 import ./names { TitleKey }
-import ./records { EditionId, Link, Record }
+import ./records { EditionId, Link, Record, Relation }
 
 // An edition has no records if a link names it but neither catalog has it.
 pub data Edition { id: EditionId, records: List<Frozen<Record>> }
@@ -92,39 +92,196 @@ pub type Shelf {
   by_title_and_author: Map<(Text, Text), List<Frozen<Record>>> = Map(),
 }
 
+spec fn is_under<K: Key, V: Equal>(index: Map<K, List<V>>, key: K, value: V) -> Bool {
+  index.get(key) is some(values) and values.has(value)
+}
+
+pub spec fn Shelf.has_link(self, origin: EditionId, link: Link) -> Bool {
+  is_under(@links, origin, link)
+}
+
+pub spec fn Shelf.has_called(self, title: TitleKey, author_key: Text, id: EditionId) -> Bool {
+  @by_title_and_author.get((title.main, author_key)) is some(candidates)
+    and any record in candidates {
+      record.title_key.matches(title) and record.edition_id() == id
+    }
+}
+
+// The shelf has all that the records say, and nothing else.
 pub fn Shelf.of(all: [Frozen<Record>]) -> Shelf {
-  var shelf = Shelf {}
-  var edition_of = Map<EditionId, EditionId>()
-  for record in all {
-    // Several searches may have returned the same record.
-    shelf.records.get_or_insert(record.edition_id(), []).push_unique(record)
-    edition_of[:record(record.source, record.id)] = record.edition_id()
-    for author in record.author_keys {
-      shelf.by_title_and_author.get_or_insert((record.title_key.main, author), []).push(record)
+  claim every id: EditionId, record: Frozen<Record> {
+    result.edition(id).records.has(record) == (all.has(record) and record.edition_id() == id)
+  }
+
+  claim every id: EditionId, link: Link {
+    result.has_link(id, link) == is_stated(all, id, link, all)
+  }
+
+  claim every title: TitleKey, author: Text, id: EditionId {
+    result.has_called(title, author, id) == any record in all {
+      record.edition_id() == id
+        and record.title_key.matches(title)
+        and record.author_keys.has(author)
     }
   }
+
+  Shelf {
+    records: by_edition(all),
+    links: links_by_edition(all),
+    by_title_and_author: by_title_and_author(all),
+  }
+}
+
+fn by_edition(all: [Frozen<Record>]) -> Map<EditionId, List<Frozen<Record>>> {
+  claim every id: EditionId, record: Frozen<Record> {
+    is_under(result, id, record) == (all.has(record) and record.edition_id() == id)
+  }
+
+  var index = Map<EditionId, List<Frozen<Record>>>()
+  for at, each in all {
+    invariant every id: EditionId, record: Frozen<Record> {
+      is_under(index, id, record) == (all[..at].has(record) and record.edition_id() == id)
+    }
+
+    // Several searches may have returned the same record.
+    index.get_or_insert(each.edition_id(), []).push_unique(each)
+  }
+
+  index
+}
+
+fn by_title_and_author(all: [Frozen<Record>]) -> Map<(Text, Text), List<Frozen<Record>>> {
+  claim every key: (Text, Text), record: Frozen<Record> {
+    is_under(result, key, record)
+      == (all.has(record) and record.title_key.main == key.0 and record.author_keys.has(key.1))
+  }
+
+  var index = Map<(Text, Text), List<Frozen<Record>>>()
+  for at, each in all {
+    invariant every key: (Text, Text), record: Frozen<Record> {
+      is_under(index, key, record)
+        == (all[..at].has(record)
+          and record.title_key.main == key.0
+          and record.author_keys.has(key.1))
+    }
+
+    for done, author in each.author_keys {
+      invariant every key: (Text, Text), record: Frozen<Record> {
+        is_under(index, key, record)
+          == (record.title_key.main == key.0
+            and ((all[..at].has(record) and record.author_keys.has(key.1))
+              or (record == each and each.author_keys[..done].has(key.1))))
+      }
+
+      index.get_or_insert((each.title_key.main, author), []).push(each)
+    }
+  }
+
+  index
+}
+
+// The edition that a link's target is. A link by id names a record, which may have an ISBN.
+spec fn resolved(target: EditionId, all: [Frozen<Record>]) -> EditionId {
+  last = all.last() else return target
+  if target is :record(source, id) and last.source == source and last.id == id {
+    last.edition_id()
+  } else {
+    resolved(target, all[..all.size - 1])
+  }
+}
+
+fn editions_by_id(all: [Frozen<Record>]) -> Map<EditionId, EditionId> {
+  claim every target: EditionId { (result.get(target) else target) == resolved(target, all) }
+
+  var index = Map<EditionId, EditionId>()
+  for at, record in all {
+    invariant every target: EditionId {
+      (index.get(target) else target) == resolved(target, all[..at])
+    }
+
+    index[:record(record.source, record.id)] = record.edition_id()
+  }
+
+  index
+}
+
+// Whether `written`, which is one of this record's links, gives `origin` this link.
+spec fn gives(
+  record: Record,
+  written: Link,
+  origin: EditionId,
+  link: Link,
+  all: [Frozen<Record>],
+) -> Bool {
+  near = record.edition_id()
+  far = resolved(written.target, all)
+  seen_from_far: Relation = match written.relation {
+    :collection => :piece
+    :piece => :collection
+    else => written.relation
+  }
+
+  (origin == near and link.target == far and link.relation == written.relation)
+    or (origin == far and link.target == near and link.relation == seen_from_far)
+}
+
+// Whether one of the records in `stating` gives `origin` this link.
+spec fn is_stated(
+  stating: [Frozen<Record>],
+  origin: EditionId,
+  link: Link,
+  all: [Frozen<Record>],
+) -> Bool {
+  any record in stating {
+    any written in record.links { gives(record, written, origin, link, all) }
+  }
+}
+
+fn links_by_edition(all: [Frozen<Record>]) -> Map<EditionId, List<Link>> {
+  claim every id: EditionId, link: Link {
+    is_under(result, id, link) == is_stated(all, id, link, all)
+  }
+
+  edition_of = editions_by_id(all)
+  var index = Map<EditionId, List<Link>>()
 
   // Often only one of two editions names the other, so each link is indexed from both ends.
-  for record in all {
-    origin = record.edition_id()
-    for link in record.links {
-      target = edition_of.get(link.target) else link.target
-      back = Link { relation: records.reversed(link.relation), target: origin }
-      shelf.links.get_or_insert(origin, []).push(Link { relation: link.relation, target })
-      shelf.links.get_or_insert(target, []).push(back)
+  for at, each in all {
+    invariant every id: EditionId, link: Link {
+      is_under(index, id, link) == is_stated(all[..at], id, link, all)
+    }
+
+    origin = each.edition_id()
+    for done, out in each.links {
+      invariant every id: EditionId, link: Link {
+        is_under(index, id, link)
+          == (is_stated(all[..at], id, link, all)
+            or any written in each.links[..done] { gives(each, written, id, link, all) })
+      }
+
+      target = edition_of.get(out.target) else out.target
+      back = Link { relation: records.reversed(out.relation), target: origin }
+      index.get_or_insert(origin, []).push(Link { relation: out.relation, target })
+      index.get_or_insert(target, []).push(back)
     }
   }
 
-  shelf
+  index
 }
 
 pub fn Shelf.edition(self, id: EditionId) -> Edition {
   Edition { id, records: @records.get(id) else [] }
 }
 
-pub fn Shelf.links_from(self, id: EditionId) -> List<Link> { @links.get(id) else [] }
+pub fn Shelf.links_from(self, id: EditionId) -> List<Link> {
+  claim every link: Link { result.has(link) == @has_link(id, link) }
 
-pub fn Shelf.editions_called(self, title: TitleKey, author_key: Str) -> List<EditionId> {
+  @links.get(id) else []
+}
+
+pub fn Shelf.editions_called(self, title: TitleKey, author_key: Text) -> List<EditionId> {
+  claim every id: EditionId { result.has(id) == @has_called(title, author_key, id) }
+
   candidates = @by_title_and_author.get((title.main, author_key)) else return []
   candidates.filter(record => record.title_key.matches(title)).map(record => record.edition_id())
 }
