@@ -1,7 +1,7 @@
 // Follows the links from an entered edition, to find the other editions that its work may be in.
 import ./isbn { Isbn }
 import ./names { TitleKey }
-import ./records { EditionId, Relation }
+import ./records { EditionId, Link, Relation }
 import ./shelf { Edition, Shelf }
 
 // How an edition was reached, from the closest kinship to the loosest.
@@ -88,6 +88,168 @@ fn Tie.loosened_to(self, kinship: Kinship) -> Tie {
   if @kinship.is_certain { Tie { ..self, kinship } } else { self }
 }
 
+// An edition, and the tie that one path gives it. Other paths may give it others.
+data Visit { id: EditionId, tie: Tie }
+
+fn entered_visit(entered: Isbn) -> Visit {
+  Visit { id: :isbn(entered), tie: Tie { kinship: :same_text, is_collection: false } }
+}
+
+// An edition goes by the title on any of its records, with the author on any of them or the
+// entrant's.
+spec fn goes_by(edition: Edition, entered_author: Str, title: TitleKey, name: Text) -> Bool {
+  (any record in edition.records { record.title_key == title })
+    and (names.author_key(entered_author) == name
+      or any record in edition.records { record.author_keys.has(name) })
+}
+
+spec fn is_linked(from: Visit, to: Visit, shelf: Shelf) -> Bool {
+  any relation: Relation {
+    shelf.has_link(from.id, Link { relation, target: to.id })
+      and from.tie.after(:link(relation)) == to.tie
+  }
+}
+
+spec fn is_namesake(from: Visit, to: Visit, author: Str, shelf: Shelf) -> Bool {
+  from.tie.is_same_work()
+    and to.tie.kinship is :namesake
+    and not to.tie.is_collection
+    and any title: TitleKey, name: Text {
+      goes_by(shelf.edition(from.id), author, title, name) and shelf.has_called(title, name, to.id)
+    }
+}
+
+spec fn leads_to(from: Visit, to: Visit, author: Str, shelf: Shelf) -> Bool {
+  is_linked(from, to, shelf) or is_namesake(from, to, author, shelf)
+}
+
+fn linked_from(from: Visit, shelf: Shelf) -> List<Visit> {
+  claim every to: Visit { result.has(to) == is_linked(from, to, shelf) }
+
+  shelf.links_from(from.id)
+    .filter_map(link => from.tie.after(:link(link.relation))
+      .map(tie => Visit { id: link.target, tie }))
+}
+
+fn titles_and_authors(edition: Edition, entered_author: Str) -> List<(TitleKey, Text)> {
+  claim every title: TitleKey, name: Text {
+    result.has((title, name)) == goes_by(edition, entered_author, title, name)
+  }
+
+  var authors = edition.records.flat_map(record => record.author_keys)
+  if names.author_key(entered_author) is some(name) { authors.push(name) }
+  edition.records.flat_map(record => authors.map(name => (record.title_key, name)))
+}
+
+// Returns the namesakes under each title and author that isn't yet in `searched`, and adds those.
+fn new_namesakes(
+  edition: Edition,
+  author: Str,
+  shelf: Shelf,
+  edit searched: Set<(TitleKey, Text)>,
+) -> List<EditionId> {
+  claim every title: TitleKey, name: Text {
+    searched.has((title, name))
+      == ((old searched).has((title, name)) or goes_by(edition, author, title, name))
+  }
+
+  claim every id: EditionId {
+    result.has(id) == any title: TitleKey, name: Text {
+      searched.has((title, name))
+        and not (old searched).has((title, name))
+        and shelf.has_called(title, name, id)
+    }
+  }
+
+  var found = List<EditionId>()
+  pairs = titles_and_authors(edition, author)
+  for at, pair in pairs {
+    invariant every other: (TitleKey, Text) {
+      searched.has(other) == ((old searched).has(other) or pairs[..at].has(other))
+    }
+
+    invariant every id: EditionId {
+      found.has(id) == any title: TitleKey, name: Text {
+        searched.has((title, name))
+          and not (old searched).has((title, name))
+          and shelf.has_called(title, name, id)
+      }
+    }
+
+    if searched.add(pair) { found += shelf.editions_called(pair.0, pair.1) }
+  }
+
+  found
+}
+
+// Returns all that can be reached from the entered edition, and nothing else.
+fn walk(entered: Isbn, author: Str, shelf: Shelf) -> List<Visit> {
+  claim result.first() == entered_visit(entered)
+  claim every from in result {
+    every to: Visit {
+      if leads_to(from, to, author, shelf) { result.has(to) }
+    }
+  }
+
+  claim every at in 1..result.size {
+    any before in 0..at { leads_to(result[before], result[at], author, shelf) }
+  }
+
+  var visits: List<Visit> = [entered_visit(entered)], seen = Set.of(visits)
+  var searched = Set<(TitleKey, Text)>(), done = 0
+  while done < visits.size {
+    invariant 0 <= done <= visits.size and visits.first() == entered_visit(entered)
+    invariant every visit: Visit { seen.has(visit) == visits.has(visit) }
+    invariant every at in 0..done {
+      every to: Visit {
+        if leads_to(visits[at], to, author, shelf) { seen.has(to) }
+      }
+    }
+
+    invariant every at in 1..visits.size {
+      any before in 0..at { leads_to(visits[before], visits[at], author, shelf) }
+    }
+
+    invariant every title: TitleKey, name: Text, id: EditionId {
+      if searched.has((title, name)) and shelf.has_called(title, name, id) {
+        seen.has(Visit { id, tie: Tie { kinship: :namesake, is_collection: false } })
+      }
+    }
+
+    from = visits[done]
+    var reached = linked_from(from, shelf)
+    if from.tie.after(:same_title_and_author) is some(tie) {
+      reached += new_namesakes(shelf.edition(from.id), author, shelf, edit searched)
+        .map(id => Visit { id, tie })
+    }
+
+    prove every to in reached { leads_to(from, to, author, shelf) }
+    prove every to: Visit {
+      if leads_to(from, to, author, shelf) { seen.has(to) or reached.has(to) }
+    }
+
+    add_new(reached, edit visits, edit seen)
+    done += 1
+  }
+
+  visits
+}
+
+fn add_new(reached: [Visit], edit visits: List<Visit>, edit seen: Set<Visit>) {
+  proved require every visit: Visit { seen.has(visit) == visits.has(visit) }
+  claim every visit: Visit { seen.has(visit) == visits.has(visit) }
+  claim every visit: Visit {
+    seen.has(visit) == ((old seen).has(visit) or reached.has(visit))
+  }
+
+  claim (old visits).is_prefix_of(visits)
+  claim every at in (old visits).size..visits.size { reached.has(visits[at]) }
+
+  for each in reached {
+    if seen.add(each) { visits.push(each) }
+  }
+}
+
 pub data Relative { edition: Edition, tie: Tie }
 
 // The entered edition, and then every other that bears on it, each once with its closest tie.
@@ -95,35 +257,13 @@ pub type Family = List<Relative> where it.size > 0 and it[0].tie.is_same_work()
 
 // `author` is the entrant's spelling, which counts beside the catalogs' own.
 pub fn family_of(entered: Isbn, author: Str, shelf: Shelf) -> Family {
-  start = (EditionId.isbn(entered), Tie { kinship: :same_text, is_collection: false })
-  var waiting = Deque<(EditionId, Tie)>(), seen = Set.of([start])
-  var closest = Map<EditionId, Tie>(), searched = Set<(TitleKey, Text)>()
-  waiting.push_back(start)
-  while waiting.pop_front() is some((id, tie)) {
+  var closest = Map<EditionId, Tie>()
+  for Visit { id, tie } in walk(entered, author, shelf) {
     edit best = closest.get_or_insert(id, tie)
     if tie.rank() < best.rank() { best = tie }
-
-    var reached = shelf.links_from(id)
-      .filter_map(link => tie.after(:link(link.relation)).map(next => (link.target, next)))
-    if tie.after(:same_title_and_author) is some(next) {
-      for (title, name) in titles_and_authors(shelf.edition(id), author) {
-        if not searched.add((title, name)) { continue }
-        for namesake in shelf.editions_called(title, name) { reached.push((namesake, next)) }
-      }
-    }
-
-    for each in reached {
-      if seen.add(each) { waiting.push_back(each) }
-    }
   }
 
   relatives = closest.map((id, tie) => Relative { edition: shelf.edition(id), tie })
   Family.of(relatives.sorted_by(relative => relative.tie.rank()))
     else panic("the entered edition has the closest tie")
-}
-
-fn titles_and_authors(edition: Edition, entered_author: Str) -> List<(TitleKey, Text)> {
-  var authors = edition.records.flat_map(record => record.author_keys)
-  if names.author_key(entered_author) is some(name) { authors.push(name) }
-  edition.records.flat_map(record => authors.map(name => (record.title_key, name)))
 }
