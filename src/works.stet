@@ -1,4 +1,6 @@
 // Follows the links from an entered edition, to find the other editions that its work may be in.
+part proofs/works
+
 import ./isbn { Isbn }
 import ./names { TitleKey }
 import ./records { EditionId, Link, Relation }
@@ -255,14 +257,51 @@ pub data Relative { edition: Edition, tie: Tie }
 // The entered edition, and then every other that bears on it, each once with its closest tie.
 pub type Family = List<Relative> where it.size > 0 and it[0].tie.is_same_work()
 
-// `author` is the entrant's spelling, which counts beside the catalogs' own.
-pub fn family_of(entered: Isbn, author: Str, shelf: Shelf) -> Family {
-  var closest = Map<EditionId, Tie>()
-  for Visit { id, tie } in walk(entered, author, shelf) {
-    edit best = closest.get_or_insert(id, tie)
-    if tie.rank() < best.rank() { best = tie }
+fn closest_ties(visits: [Visit]) -> Map<EditionId, Tie> {
+  claim every id, tie in result { visits.has(Visit { id, tie }) }
+  claim every visit in visits {
+    result.get(visit.id) is some(tie) and tie.rank() <= visit.tie.rank()
   }
 
+  claim if visits.first() is some(first) { result.keys().first() == first.id }
+
+  var closest = Map<EditionId, Tie>()
+  for at, each in visits {
+    invariant every id, tie in closest { visits.has(Visit { id, tie }) }
+    invariant every visit in visits[..at] {
+      closest.get(visit.id) is some(tie) and tie.rank() <= visit.tie.rank()
+    }
+
+    invariant if at == 0 { closest.is_empty() } else { closest.keys().first() == visits[0].id }
+
+    edit best = closest.get_or_insert(each.id, each.tie)
+    if each.tie.rank() < best.rank() { best = each.tie }
+  }
+
+  closest
+}
+
+// `author` is the entrant's spelling, which counts beside the catalogs' own.
+pub fn family_of(entered: Isbn, author: Str, shelf: Shelf) -> Family {
+  spec reached = walk(entered, author, shelf)
+
+  claim result[0].edition.id == :isbn(entered)
+  claim every each in result {
+    each.edition == shelf.edition(each.edition.id)
+      and reached.has(Visit { id: each.edition.id, tie: each.tie })
+  }
+
+  claim every visit in reached {
+    any each in result {
+      each.edition.id == visit.id and each.tie.rank() <= visit.tie.rank()
+    }
+  }
+
+  claim every at in 0..result.size, before in 0..at {
+    result[before].edition.id != result[at].edition.id
+  }
+
+  closest = closest_ties(walk(entered, author, shelf))
   relatives = closest.map((id, tie) => Relative { edition: shelf.edition(id), tie })
   Family.of(relatives.sorted_by(relative => relative.tie.rank()))
     else panic("the entered edition has the closest tie")
