@@ -8,7 +8,7 @@ import ./names
 import ./records { Record, Source }
 import ./rulings { Evidence }
 import ./shelf { Shelf }
-import ./works { Family }
+import ./works { Family, Relative }
 
 data Lookup { source: Source, query: Query }
 
@@ -29,6 +29,10 @@ fn Search.new(entry: Entry) -> Search {
   search
 }
 
+spec fn is_among(record: Frozen<Record>, answers: [Answer]) -> Bool {
+  any answer in answers { answer is :found(records) and records.has(record) }
+}
+
 // Takes in the answers to the pending lookups, and works out the next ones.
 fn Search.advance(edit self, answers: [Answer]) {
   // One failed lookup ends the search, with nothing to judge by.
@@ -36,8 +40,32 @@ fn Search.advance(edit self, answers: [Answer]) {
     @evidence is :unanswered(_) and @pending.is_empty()
   }
 
+  // Otherwise every record counts, and whatever is needed and hasn't been asked for is asked next.
+  claim if not answers.any(answer => answer is :failed(_)) {
+    every record: Frozen<Record> {
+      @found.has(record) == ((old @found).has(record) or is_among(record, answers))
+    }
+  }
+
+  claim if not answers.any(answer => answer is :failed(_)) and @isbn is some(number) {
+    @evidence is :traced(family)
+      and family == works.family_of(number, @author, Shelf.of(@found))
+      and every lookup: Lookup {
+        @pending.has(lookup)
+          == (is_needed(lookup, family, @author) and not (old @asked).has(lookup))
+      }
+  }
+
+  claim every lookup: Lookup {
+    @asked.has(lookup) == ((old @asked).has(lookup) or @pending.has(lookup))
+  }
+
   @pending.clear()
-  for answer in answers {
+  for at, answer in answers {
+    invariant every record: Frozen<Record> {
+      @found.has(record) == ((old @found).has(record) or is_among(record, answers[..at]))
+    }
+
     match answer {
       :found(more) => @found.extend(more)
       :failed(problem) => {
@@ -48,16 +76,56 @@ fn Search.advance(edit self, answers: [Answer]) {
   }
 
   family = works.family_of(@isbn else return, @author, Shelf.of(@found))
-  for lookup in lookups_for(family, @author) {
+  wanted = lookups_for(family, @author)
+  for at, lookup in wanted {
+    invariant every other: Lookup {
+      @pending.has(other) == (wanted[..at].has(other) and not (old @asked).has(other))
+    }
+
+    invariant every other: Lookup {
+      @asked.has(other) == ((old @asked).has(other) or @pending.has(other))
+    }
+
     if @asked.add(lookup) { @pending.push(lookup) }
   }
 
   @evidence = :traced(family)
 }
 
+// Whether the answer might add an edition to the family, or a record to one of its editions.
+spec fn is_needed(lookup: Lookup, family: [Relative], entered_author: Str) -> Bool {
+  match lookup.query {
+    :isbn(number) => any each in family { each.edition.id == :isbn(number) }
+    :id(id) => any each in family {
+      each.edition.id == :record(lookup.source, id) and each.edition.records.is_empty()
+    }
+    :author(name) =>
+      names.author_key(name) is not none and (name == entered_author or is_author(name, family))
+  }
+}
+
+spec fn is_author(name: Text, family: [Relative]) -> Bool {
+  any each in family {
+    not each.tie.is_collection and any record in each.edition.records { record.authors.has(name) }
+  }
+}
+
 fn lookups_for(family: Family, entered_author: Str) -> List<Lookup> {
+  claim every lookup: Lookup {
+    result.has(lookup) == is_needed(lookup, family, entered_author)
+  }
+
   var lookups = List<Lookup>(), authors: List<Text> = [entered_author]
-  for relative in family {
+  for at, relative in family {
+    invariant every lookup: Lookup {
+      lookups.has(lookup)
+        == (lookup.query is not :author(_) and is_needed(lookup, family[..at], entered_author))
+    }
+
+    invariant every name: Text {
+      authors.has(name) == (name == entered_author or is_author(name, family[..at]))
+    }
+
     match relative.edition.id {
       :isbn(number) => lookups += in_both(:isbn(number))
       :record(source, id) => if relative.edition.records.is_empty() {
@@ -69,18 +137,42 @@ fn lookups_for(family: Family, entered_author: Str) -> List<Lookup> {
     // An author's books include those that link to this one when it doesn't link back. A
     // collection's authors are left out, since they may be dozens, or "Various".
     if not relative.tie.is_collection {
-      for record in relative.edition.records { authors.extend(record.authors) }
+      authors += relative.edition.records.flat_map(record => record.authors)
     }
   }
 
-  for author in Set.of(authors) {
+  lookups + by_authors(authors)
+}
+
+fn by_authors(authors: [Text]) -> List<Lookup> {
+  claim every lookup: Lookup {
+    result.has(lookup)
+      == (lookup.query is :author(name)
+        and authors.has(name)
+        and names.author_key(name) is not none)
+  }
+
+  var lookups = List<Lookup>()
+  distinct = Set.of(authors).keys()
+  for at, author in distinct {
+    invariant every lookup: Lookup {
+      lookups.has(lookup)
+        == (lookup.query is :author(name)
+          and distinct[..at].has(name)
+          and names.author_key(name) is not none)
+    }
+
     if names.author_key(author) is not none { lookups += in_both(:author(author)) }
   }
 
   lookups
 }
 
-fn in_both(query: Query) -> List<Lookup> { Source.all.map(source => Lookup { source, query }) }
+fn in_both(query: Query) -> List<Lookup> {
+  claim every lookup: Lookup { result.has(lookup) == (lookup.query == query) }
+
+  Source.all.map(source => Lookup { source, query })
+}
 
 // Returns the evidence for each entry, in order.
 pub fn investigate(submitted: [Entry], edit catalogs: [Catalog]) -> List<Evidence> {

@@ -1,7 +1,6 @@
 import ./model { World }
 import ./records { SentRecord }
 import ./samples { book, link, link_by_id, number, received }
-import ./works { Relative }
 
 fn new_search(isbn: Str) -> Search {
   Search(Entry { row: 2, title: "Salt", author: "Ada Marsh", isbn })
