@@ -57,6 +57,8 @@ pub fn Catalog.answer(self, query: Query) -> read Answer {
 }
 
 fn Catalog.look_up(self, query: Query) -> Answer {
+  claim if result is :found(_) { Catalog.all_pages returned _ }
+
   found = @all_pages(query) catch e {
     return :failed("the {@source.label} failed on {query.subject()}: {e.operator_message()}")
   }
@@ -69,6 +71,9 @@ fn Catalog.look_up(self, query: Query) -> Answer {
 data Page is Json { editions: List<SentRecord>, next: Text? }
 
 fn Catalog.all_pages(self, query: Query) -> List<Frozen<Record>> {
+  // The pages that came before a failure never pass for the whole answer.
+  claim if succeeds { web.Client.get_json never failed _ }
+
   search: Url = match query {
     :isbn(number) => "/editions?isbn={number}"
     :id(id) => "/editions?id={id}"

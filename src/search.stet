@@ -23,7 +23,26 @@ type Search {
   pending: List<Lookup> = [],
 }
 
+spec fn is_about(evidence: Evidence, entered: Isbn?) -> Bool {
+  match evidence {
+    :no_isbn => entered is none
+    :unanswered(_) => true
+    :traced(family) => entered is some(number) and family[0].edition.id == :isbn(number)
+  }
+}
+
+// A family's lookups have all been made or are pending, and any other search is over.
+spec fn Search.is_on_track(self) -> Bool {
+  if not is_about(@evidence, @isbn) { return false }
+  :traced(family) = @evidence else return @pending.is_empty()
+  every lookup: Lookup {
+    if is_needed(lookup, family, @author) { @asked.has(lookup) }
+  }
+}
+
 fn Search.new(entry: Entry) -> Search {
+  claim result.isbn == isbn.parse(entry.isbn), result.author == entry.author, result.is_on_track()
+
   var search = Search { isbn: isbn.parse(entry.isbn), author: entry.author }
   search.advance([])
   search
@@ -35,6 +54,11 @@ spec fn is_among(record: Frozen<Record>, answers: [Answer]) -> Bool {
 
 // Takes in the answers to the pending lookups, and works out the next ones.
 fn Search.advance(edit self, answers: [Answer]) {
+  // Each pending lookup gets an answer, and a search that has failed is never taken up again.
+  proved require answers.size == @pending.size, @evidence is not :unanswered(_)
+
+  claim if @isbn is not none or old @evidence is :no_isbn { @is_on_track() }
+
   // One failed lookup ends the search, with nothing to judge by.
   claim if answers.any(answer => answer is :failed(_)) {
     @evidence is :unanswered(_) and @pending.is_empty()
@@ -90,6 +114,13 @@ fn Search.advance(edit self, answers: [Answer]) {
   }
 
   @evidence = :traced(family)
+}
+
+// No book is judged on a search that still has something to look up.
+fn Search.outcome(self) -> Evidence {
+  proved require @is_on_track(), @pending.is_empty()
+
+  @evidence
 }
 
 // Whether the answer might add an edition to the family, or a record to one of its editions.
@@ -176,16 +207,27 @@ fn in_both(query: Query) -> List<Lookup> {
 
 // Returns the evidence for each entry, in order.
 pub fn investigate(submitted: [Entry], edit catalogs: [Catalog]) -> List<Evidence> {
+  claim result.size == submitted.size
+  claim every at, entry in submitted { is_about(result[at], isbn.parse(entry.isbn)) }
+
   var searches = submitted.map(entry => Search(entry))
+  spec numbers = searches.map(search => search.isbn)
+  prove every at, entry in submitted { numbers[at] == isbn.parse(entry.isbn) }
   loop {
+    invariant searches.size == submitted.size
+    invariant every at, search in searches { search.isbn == numbers[at] and search.is_on_track() }
+
     pending = searches.flat_map(search => search.pending)
-    if pending.is_empty() { return searches.map(search => search.evidence) }
+    if pending.is_empty() { return searches.map(search => search.outcome()) }
 
     tasks.each(edit catalogs, (_, each) => {
       each.ask(pending.filter(lookup => lookup.source == each.source).map(lookup => lookup.query))
     })
 
     for edit search in searches {
+      invariant searches.size == submitted.size
+      invariant every at, each in searches { each.isbn == numbers[at] and each.is_on_track() }
+
       if search.pending.is_empty() { continue }
       search.advance(search.pending.map(lookup => answer_to(lookup, catalogs)))
     }
