@@ -5,8 +5,9 @@ import server/scenarios {
   CommandResult, FakeResponse, PeerRequest, Peers, peer_address, run_command, set_peer,
   start_command, write_file,
 }
+import ./model { World }
 import ./names
-import ./records { SentRecord }
+import ./records { EditionId, SentRecord }
 import ./samples { book, link, link_by_id, number }
 
 with scenarios
@@ -18,6 +19,7 @@ shared type Catalogs {
   publishers: List<SentRecord> = [],
   calls: Int = 0,
   refused_call: Int? = none,
+  needs_exact_names: Bool = false,
 }
 
 // Each page has two records, so that most searches by author take several.
@@ -27,7 +29,7 @@ Catalogs is Peers {
     @calls += 1
     if @refused_call == @calls { return FakeResponse { status: 403 } }
     held = if request.peer == "national" { @national } else { @publishers }
-    found = held.filter(record => is_asked_for(record, request.query))
+    found = held.filter(record => is_asked_for(record, request.query, @needs_exact_names))
     start = (request.query.get("page") else "0").to_int() else panic("the page is one of ours")
     var page = json.object().raw("editions", json.encode(found[start..].first_items(2)))
     if start + 2 < found.size { page = page.put("next", "{start + 2}") }
@@ -37,10 +39,11 @@ Catalogs is Peers {
 
 with Peers = Catalogs {}
 
-fn is_asked_for(record: SentRecord, query: Map<Text, Text>) -> Bool {
+fn is_asked_for(record: SentRecord, query: Map<Text, Text>, needs_exact_names: Bool) -> Bool {
   if query.get("id") is some(id) { return record.id == id }
   if query.get("isbn") is some(isbn) { return record.isbn == isbn }
   author = query.get("author") else panic("a search is by id, ISBN or author")
+  if needs_exact_names { return record.authors.has(author) }
   record.authors.any(each => names.author_key(each) == names.author_key(author))
 }
 
@@ -283,4 +286,56 @@ test "whichever calls fail, no book gets a wrong verdict" {
     expect run.exit_code == 0
     expect_no_wrong_verdict(run)
   })
+}
+
+// ## Random catalogs
+
+// Enters each ISBN of the world, and returns what the model says of each row, from row 2 on.
+fn enter_all(world: World) -> List<(Text, List<EditionId>)> {
+  var file = "title,author,isbn\n", verdicts = List<(Text, List<EditionId>)>()
+  for entered in 0..model.isbn_count {
+    title = world.cards.last_where(card => card.isbn == entered)?.title else :salt
+    file += "{title.written},\"{world.entrant.written}\",{number(entered)}\n"
+    verdicts.push(World { ..world, entered }.verdict(title))
+  }
+
+  write_file("entries", file)
+  verdicts
+}
+
+fn is_cited(edition: EditionId, row: Int, report: Str) -> Bool {
+  (_, some(rest)) = report.cut_text("\nRow {row}:") else return false
+  citation = rest.lines().get(2) else return false
+  citation.starts_with("  Deciding edition: ") and match edition {
+    :isbn(isbn) => citation.ends_with("ISBN {isbn}")
+    :record(source, id) => citation.ends_with("record {id} in the {source.label}")
+    :unreadable_link(_, _) => false
+  }
+}
+
+test "each book is printed once, in the model's list, with an edition that bears that out" (
+  seed: u64,
+) {
+  with_catalogs([], [], () => {
+    Peers.needs_exact_names = true
+    for world in model.worlds(seed, count: 3) {
+      Peers.national = world.cards.filter(card => card.source is :national).map(card => card.sent())
+      Peers.publishers =
+        world.cards.filter(card => card.source is :publishers).map(card => card.sent())
+      verdicts = enter_all(world)
+      run = run_command("entries --period {model.period}")
+      expect run.exit_code == 0
+      for at, (list, deciding) in verdicts {
+        expect lists_with(at + 2, run.stdout) == [list]
+        expect list == "DOUBTFUL" or deciding.any(edition => is_cited(edition, at + 2, run.stdout))
+      }
+    }
+  })
+}
+
+test "the random catalogs give rise to each verdict" {
+  lists = model.worlds(1, count: 300).map(world => world.verdict(:salt).0)
+  for name in ["ELIGIBLE", "INELIGIBLE", "DOUBTFUL"] {
+    expect lists.count(list => list == name) >= 10
+  }
 }

@@ -27,6 +27,24 @@ pub table Author | written: Str        | person: Int? {
   nobody         | "-"                 | none
 }
 
+// Months are numbered from the start of 2026. `months` is none if the date can't be read.
+table Published | written: Str      | months: (Int, Int)? {
+  old           | "2025"            | (-11, 0)
+  early_year    | "2026"            | (1, 12)
+  march         | "2026-03"         | (3, 3)
+  april         | "2026-04"         | (4, 4)
+  autumn        | "2026-09/2026-11" | (9, 11)
+  last_month    | "2027-03"         | (15, 15)
+  late_year     | "2027"            | (13, 24)
+  too_late      | "2027-04"         | (16, 16)
+  unreadable    | "c1998"           | none
+}
+
+// The period cuts through two years, so that a year can fall on both sides of either end.
+pub const period = "2026-04/2027-03"
+const first_month = 4
+const last_month = 15
+
 type Kind =
   | other_format
   | reissue
@@ -46,13 +64,15 @@ pub data Card {
   isbn: Int?,
   title: Title,
   authors: List<Author>,
+  published: Published?,
   links: List<(Kind, Target)>,
 }
 
-// The book that's entered is the one with ISBN 0, and `entrant` is the author that's given for it.
-pub data World { cards: List<Card>, entrant: Author }
+// `entered` is the ISBN of the book that's entered, and `entrant` is the author that's given for
+// it.
+pub data World { cards: List<Card>, entrant: Author, entered: Int = 0 }
 
-const isbn_count = 7
+pub const isbn_count = 7
 const most_cards = 5  // in each catalog
 
 // These come from a seed, since generated lists seldom link enough records together.
@@ -78,7 +98,17 @@ fn random_card(edit rng: random.Rng, source: Source, id: Int) -> Card {
     isbn: if rng.chance(0.8) { rng.below(isbn_count) } else { none },
     title: one_of(edit rng, Title.all),
     authors: List.filled_by(rng.below(4), _ => one_of(edit rng, Author.all)),
+    published: if rng.chance(0.9) { random_date(edit rng) } else { none },
     links: List.filled_by(rng.below(3), _ => (one_of(edit rng, Kind.all), random_target(edit rng))),
+  }
+}
+
+// Most are within the period, or hardly any book would be eligible.
+fn random_date(edit rng: random.Rng) -> Published {
+  if rng.chance(0.6) {
+    one_of(edit rng, [Published.april, :autumn, :last_month])
+  } else {
+    one_of(edit rng, Published.all)
   }
 }
 
@@ -97,7 +127,7 @@ pub fn Card.sent(self) -> SentRecord {
     isbn: @isbn.map(n => number(n)),
     authors: @authors.map(author => copy author.written),
     format: none,
-    published: none,
+    published: @published.map(date => copy date.written),
     links: @links.map(((kind, target)) => match target {
       :isbn(n) => samples.link(kind.name, n)
       :id(n) => samples.link_by_id(kind.name, n)
@@ -174,7 +204,7 @@ fn any_steps(start: Editions, pairs: Pairs) -> Editions {
 }
 
 // Names each edition's closest tie, as in "translation", or "in piece" for a piece's collection.
-pub fn ties(cards: [Card], entrant: Author) -> Map<EditionId, Text> {
+pub fn ties(cards: [Card], entrant: Author, entered: Int = 0) -> Map<EditionId, Text> {
   same_text =
     linked(cards, [:other_format, :reissue, :retitled], [:other_format, :reissue, :retitled])
   same_work = same_text + linked(cards, [:translation], [:translation])
@@ -182,7 +212,7 @@ pub fn ties(cards: [Card], entrant: Author) -> Map<EditionId, Text> {
   to_piece = linked(cards, [:contains], [:collected_in])
   to_unknown = linked(cards, [:abridges], [:abridges])
 
-  text = any_steps(Set.of([EditionId.isbn(number(0))]), same_text)
+  text = any_steps(Set.of([EditionId.isbn(number(entered))]), same_text)
   work = any_steps(text, same_work)
   holders = any_steps(one_step(work, to_collection), to_collection)
   pieces = any_steps(one_step(work, to_piece), same_work + to_piece)
@@ -242,9 +272,9 @@ pub fn found_by(asked: Asked, cards: [Card]) -> List<Card> {
   cards.filter(card => asked.any(((source, query)) => card.answers(source, query)))
 }
 
-fn worth_asking(found: [Card], entrant: Author) -> Asked {
+fn worth_asking(found: [Card], entrant: Author, entered: Int) -> Asked {
   var asked = Asked(), authors: List<Author> = [entrant]
-  for edition, tie in ties(found, entrant) {
+  for edition, tie in ties(found, entrant, entered) {
     cards = found.filter(card => card.edition() == edition)
     if not tie.starts_with("in ") { authors += cards.flat_map(card => card.authors) }
     if edition is :isbn(wanted) {
@@ -264,8 +294,59 @@ fn worth_asking(found: [Card], entrant: Author) -> Asked {
 pub fn World.lookups(self) -> Asked {
   var asked = Asked()
   loop {
-    wanted = worth_asking(found_by(asked, @cards), @entrant)
+    wanted = worth_asking(found_by(asked, @cards), @entrant, @entered)
     if asked.has_all(wanted) { return asked }
     asked.add_all(wanted)
   }
 }
+
+// ## The verdict
+
+// The months in which an edition with these records may have come out.
+fn possible_months(cards: [Card]) -> List<Int> {
+  any_month = List.filled_by(40, n => n - 12)
+  if cards.any(card => card.published == :unreadable) { return any_month }
+  stated = cards.filter_map(card => (try card.published).months)
+  agreed = any_month.filter(month => stated.all(((first, last)) => first <= month <= last))
+  if not agreed.is_empty() { return agreed }
+  any_month.filter(
+    month => stated.any(span => span.0 <= month) and stated.any(span => month <= span.1)
+  )
+}
+
+// Returns the list for an entry with this title, and the editions that would bear that out.
+pub fn World.verdict(self, title: Title) -> (Text, List<EditionId>) {
+  found = found_by(@lookups(), @cards)
+  if not found.any(card => card.isbn == @entered and titles_match(card.title, title)) {
+    return ("DOUBTFUL", [])
+  }
+
+  editions = ties(found, @entrant, @entered).map((id, tie) => Dated {
+    id,
+    months: possible_months(found.filter(card => card.edition() == id)),
+    is_certain: tie.ends_with("same_text") or tie.ends_with("translation"),
+  })
+
+  certain = editions.filter(each => each.is_certain)
+
+  // The work may have first appeared in any month that needn't come after a certain edition.
+  firsts = editions
+    .flat_map(each => each.months)
+    .filter(first => certain.all(each => each.months.any(month => month >= first)))
+  for (list, low, high) in [
+    ("INELIGIBLE", -99, first_month - 1),
+    ("ELIGIBLE", first_month, last_month),
+    ("INELIGIBLE", last_month + 1, 99),
+  ] {
+    if firsts.all(month => low <= month <= high) {
+      return (
+        list,
+        certain.filter(each => each.months.all(month => low <= month <= high)).map(each => each.id),
+      )
+    }
+  }
+
+  ("DOUBTFUL", [])
+}
+
+data Dated { id: EditionId, months: List<Int>, is_certain: Bool }
