@@ -35,19 +35,22 @@ pub fn at(source: Source, url: Url) -> Catalog {
   Catalog { source, api: web.Client { site: web.site(url), retry } }
 }
 
+fn Catalog.is_down(self) -> Bool { @failures_in_a_row >= failures_until_down }
+
 // Looks up those of the queries that haven't been looked up before.
 pub fn Catalog.ask(edit self, queries: [Query]) {
   fresh = Set.of(queries.filter(query => not @answers.has(query))).keys()
   for batch in fresh.chunks(failures_until_down) {
-    if @failures_in_a_row >= failures_until_down {
+    if @is_down() {
       for query in batch { @answers[query] = :failed("the {@source.label} is down") }
       continue
     }
 
     answers = tasks.map(batch, max_tasks: calls_at_once, query => @look_up(query))
     for index, answer in answers {
-      @failures_in_a_row = if answer is :failed(_) { @failures_in_a_row + 1 } else { 0 }
       @answers[batch[index]] = answer
+      if @is_down() { continue }
+      @failures_in_a_row = if answer is :failed(_) { @failures_in_a_row + 1 } else { 0 }
     }
   }
 }

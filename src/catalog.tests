@@ -40,3 +40,21 @@ test "a catalog that keeps failing is left alone" {
   expect http.sent.size == 16
   expect catalog.answer(:id("99")) == :failed("the publishers' database is down")
 }
+
+test "it takes 16 failures in a row to be down, wherever they begin" {
+  good = each(0, 8, 15, 16)
+  bad = each(15, 16)
+  replies = List.filled_by(100, n => if good <= n < good + bad {
+    web.reply(404)
+  } else {
+    web.reply(200, iron)
+  })
+
+  var http = web.FakeHttp { replies }, catalog = at(:publishers, "https://catalog.example")
+  with Http = edit http {
+    catalog.ask(List.filled_by(50, n => Query.id("{n}")))
+    catalog.ask([:id("last")])
+  }
+
+  expect (catalog.answer(:id("last")) is :failed(_)) == (bad == 16)
+}
