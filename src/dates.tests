@@ -10,6 +10,22 @@ test "a date means every day of its year, its month or its range" {
   expect shown(span("2025-12/2026")) == "2025-12-01 to 2026-12-31"
 }
 
+test "any day, and its month and year, mean just the days that they name" (day: Date, other: Date) {
+  if day.year is 0 | 9999 { return }
+  written = "{day}"
+  for near in [
+    other,
+    Date { ..other, year: day.year, day: 28 },
+    day.plus_days(-1) else day,
+    day,
+    day.plus_days(1) else day,
+  ] {
+    for size in [4, 7, 10] {
+      expect span(written[..size]).has(near) == "{near}".starts_with(written[..size])
+    }
+  }
+}
+
 test "anything else isn't guessed at" {
   text = each(
     "",

@@ -27,6 +27,8 @@ fn from_isbn_10(code: Str) -> Isbn? {
 }
 
 pub fn with_check_digit(twelve_digits: Str) -> Text {
+  require twelve_digits.bytes.all(byte => byte.is_digit())
+
   var sum = 0
   for at, byte in twelve_digits.bytes {
     sum += Int(byte - '0') * if at % 2 == 0 { 1 } else { 3 }

@@ -262,6 +262,18 @@ test "a catalog that's down leaves every book doubtful" {
   })
 }
 
+test "a catalog that hangs gets four calls at once, and three tries of 10 seconds for each" {
+  with_catalogs([], [], () => {
+    // There's a lookup for each book, and one for their author.
+    (books, waited) = each((3, 30s), (4, 60s))
+    enter(List.filled_by(books, n => (n, "Salt")))
+    set_peer("national", :stall)
+    started = Clock.monotonic()
+    expect run_command("entries").exit_code == 1
+    expect waited <= Clock.monotonic() - started < waited + 2s
+  })
+}
+
 test "if any one call is refused, the run says so and no book gets a wrong verdict" {
   with_tricky_entries(() => {
     expect run_command("entries").exit_code == 0

@@ -44,6 +44,7 @@ fn titles_match(a: Str, b: Str) -> Bool { title_key(a).matches(title_key(b)) }
 test "titles match whatever their case, accents, punctuation and leading article" {
   expect titles_match("The Café at World's End", "CAFE AT WORLD’S END.")
   expect titles_match("Salt & Iron", "Salt and iron : a novel")
+  expect titles_match("An Iron Road", "Iron Road") and titles_match("A Salt Road", "Salt Road")
   expect titles_match("Соль", "СОЛЬ")
 }
 
@@ -57,5 +58,6 @@ test "different titles don't match" {
 test "an author is the same in either order" {
   expect author_key("Marsh, Ada, 1961-") == author_key("Ada Marsh")
   expect author_key("Ada Marsh") != author_key("Ida Marsh")
+  expect author_key("Ada Marsh") != author_key("A. Marsh")
   expect author_key(each("", " - ")) is none
 }

@@ -31,5 +31,6 @@ test "a link that can't be read is kept, and one to another work is dropped" {
     == [Link { relation: :same_text, target: :unreadable_link(:national, "n1") }]
   expect links_of(`{"relation": "abridges", "id": "n2"}`)
     == [Link { relation: :unknown, target: :record(:national, "n2") }]
-  expect links_of(`{"relation": "series", "id": "n2"}`).is_empty()
+  expect links_of(`{"id": "n2", "relation": "` + each("series", "sequel", "adaptation") + `"}`)
+    .is_empty()
 }
