@@ -153,6 +153,21 @@ fn weigh(title: Str, family: Family, period: Span) -> Grounds {
     each.days == days_of(family[at]) and each.is_certain == family[at].tie.kinship.is_certain
   }
 
+  // These put the conditions in `decide`'s claims in terms of the family.
+  prove appearances.any(each => each.is_certain and each.days.last < period.first)
+    == any each in family {
+      each.tie.kinship.is_certain and days_of(each).last < period.first
+    }
+
+  prove appearances.all(each => each.days.first > period.last)
+    == every each in family { days_of(each).first > period.last }
+  prove appearances.any(each => each.days.first < period.first)
+    == any each in family { days_of(each).first < period.first }
+  prove appearances.any(each => each.is_certain and each.days.last <= period.last)
+    == any each in family {
+      each.tie.kinship.is_certain and days_of(each).last <= period.last
+    }
+
   :dated(family, eligibility.decide(appearances, period))
 }
 

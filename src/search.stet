@@ -85,11 +85,7 @@ fn Search.advance(edit self, answers: [Answer]) {
   }
 
   @pending.clear()
-  for at, answer in answers {
-    invariant every record: Frozen<Record> {
-      @found.has(record) == ((old @found).has(record) or is_among(record, answers[..at]))
-    }
-
+  for answer in answers {
     match answer {
       :found(more) => @found.extend(more)
       :failed(problem) => {
@@ -212,9 +208,7 @@ pub fn investigate(submitted: [Entry], edit catalogs: [Catalog]) -> List<Evidenc
 
   var searches = submitted.map(entry => Search(entry))
   spec numbers = searches.map(search => search.isbn)
-  prove every at, entry in submitted { numbers[at] == isbn.parse(entry.isbn) }
   loop {
-    invariant searches.size == submitted.size
     invariant every at, search in searches { search.isbn == numbers[at] and search.is_on_track() }
 
     pending = searches.flat_map(search => search.pending)
@@ -225,9 +219,6 @@ pub fn investigate(submitted: [Entry], edit catalogs: [Catalog]) -> List<Evidenc
     })
 
     for edit search in searches {
-      invariant searches.size == submitted.size
-      invariant every at, each in searches { each.isbn == numbers[at] and each.is_on_track() }
-
       if search.pending.is_empty() { continue }
       search.advance(search.pending.map(lookup => answer_to(lookup, catalogs)))
     }

@@ -54,13 +54,6 @@ pub fn Edition.dating(self) -> Dating {
 
   written = @records.filter_map(record => record.published)
   stated = written.filter_map(text => dates.parse(text))
-  prove every text in written {
-    any record in @records { record.published == text }
-  }
-
-  prove every record in @records {
-    if record.published is some(text) { written.has(text) }
-  }
 
   prove every days in stated {
     any text in written { dates.parse(text) == days }
@@ -158,13 +151,6 @@ fn by_title_and_author(all: [Frozen<Record>]) -> Map<(Text, Text), List<Frozen<R
 
   var index = Map<(Text, Text), List<Frozen<Record>>>()
   for at, each in all {
-    invariant every key: (Text, Text), record: Frozen<Record> {
-      is_under(index, key, record)
-        == (all[..at].has(record)
-          and record.title_key.main == key.0
-          and record.author_keys.has(key.1))
-    }
-
     for done, author in each.author_keys {
       invariant every key: (Text, Text), record: Frozen<Record> {
         is_under(index, key, record)
@@ -194,11 +180,7 @@ fn editions_by_id(all: [Frozen<Record>]) -> Map<EditionId, EditionId> {
   claim every target: EditionId { (result.get(target) else target) == resolved(target, all) }
 
   var index = Map<EditionId, EditionId>()
-  for at, record in all {
-    invariant every target: EditionId {
-      (index.get(target) else target) == resolved(target, all[..at])
-    }
-
+  for record in all {
     index[:record(record.source, record.id)] = record.edition_id()
   }
 

@@ -170,14 +170,6 @@ fn new_namesakes(
       searched.has(other) == ((old searched).has(other) or pairs[..at].has(other))
     }
 
-    invariant every id: EditionId {
-      found.has(id) == any title: TitleKey, name: Text {
-        searched.has((title, name))
-          and not (old searched).has((title, name))
-          and shelf.has_called(title, name, id)
-      }
-    }
-
     if searched.add(pair) { found += shelf.editions_called(pair.0, pair.1) }
   }
 

@@ -81,8 +81,6 @@ pub proof fn links_always_make_a_work(
       and (if link.relation is :collection { each.tie.kinship.is_certain })
   }
 
-  prove from.tie.after(:link(link.relation)) is not none
-
   if from.tie.after(:link(link.relation)) is some(tie) {
     spec to = Visit { id: link.target, tie }
     prove is_linked(Visit { id: from.edition.id, tie: from.tie }, to, shelf)
