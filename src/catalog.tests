@@ -58,3 +58,23 @@ test "it takes 16 failures in a row to be down, wherever they begin" {
 
   expect (catalog.answer(:id("last")) is :failed(_)) == (bad == 16)
 }
+
+test "lookups that run at the same time each get their own answer, or their own failure" {
+  var http = web.FakeHttp {}, catalog = at(:national, "https://catalog.example")
+  for n in 0..40 {
+    if n % 7 == 3 { continue }  // These get a 404.
+    page = `{"editions": [{"title": "Salt", "id": "` + "{n}" + `"}]}`
+    http.by_url["https://catalog.example/editions?id={n}"] = web.reply(200, page)
+  }
+
+  with Http = edit http {
+    simulate(only: [], () => catalog.ask(List.filled_by(40, n => Query.id("{n}"))))
+  }
+
+  for n in 0..40 {
+    match catalog.answer(:id("{n}")) {
+      :found(found) => expect found.map(record => record.id) == ["{n}"]
+      :failed(message) => expect n % 7 == 3 and message.contains("on record {n}:")
+    }
+  }
+}
