@@ -57,6 +57,7 @@ fn Search.advance(edit self, answers: [Answer]) {
   // Each pending lookup gets an answer, and a search that has failed is never taken up again.
   proved require answers.size == @pending.size, @evidence is not :unanswered(_)
 
+  claim @isbn == old @isbn and @author == old @author
   claim if @isbn is not none or old @evidence is :no_isbn { @is_on_track() }
 
   // One failed lookup ends the search, with nothing to judge by.
