@@ -20,6 +20,7 @@ shared type Catalogs {
   calls: Int = 0,
   refused_call: Int? = none,
   needs_exact_names: Bool = false,
+  leaves_out_isbns: Bool = false,
 }
 
 // Each page has two records, so that most searches by author take several.
@@ -29,7 +30,13 @@ Catalogs is Peers {
     @calls += 1
     if @refused_call == @calls { return FakeResponse { status: 403 } }
     held = if request.peer == "national" { @national } else { @publishers }
-    found = held.filter(record => is_asked_for(record, request.query, @needs_exact_names))
+    found = held
+      .filter(record => is_asked_for(record, request.query, @needs_exact_names))
+      .map(record => SentRecord {
+        ..record,
+        isbn: if @leaves_out_isbns { none } else { record.isbn },
+      })
+
     start = (request.query.get("page") else "0").to_int() else panic("the page is one of ours")
     var page = json.object().raw("editions", json.encode(found[start..].first_items(2)))
     if start + 2 < found.size { page = page.put("next", "{start + 2}") }
@@ -41,7 +48,7 @@ with Peers = Catalogs {}
 
 fn is_asked_for(record: SentRecord, query: Map<Text, Text>, needs_exact_names: Bool) -> Bool {
   if query.get("id") is some(id) { return record.id == id }
-  if query.get("isbn") is some(isbn) { return record.isbn == isbn }
+  if query.get("isbn") is some(isbn) { return (record.isbn else "").starts_with(isbn) }
   author = query.get("author") else panic("a search is by id, ISBN or author")
   if needs_exact_names { return record.authors.has(author) }
   record.authors.any(each => names.author_key(each) == names.author_key(author))
@@ -177,6 +184,17 @@ test "two editions of one work are both listed, and point to each other" {
       expect report.contains("Entered twice: row 2 is the same work\n\nINELIGIBLE")
     },
   )
+}
+
+test "a record that's returned for an ISBN counts, even if its own can't be read" {
+  old = SentRecord { ..book(1, "Salt", "1998", author: "Marsh, A."), isbn: "{number(1)} (hbk.)" }
+  expect_said([old], [book(1, "Salt", "2027")], "the records disagree on that edition's date")
+}
+
+test "a catalog needn't repeat the ISBN that it was asked for" {
+  Peers.leaves_out_isbns = true
+  national = [book(1, "Salt", "2027"), book(2, "Brine", "1998", [link_by_id("retitled", 1)])]
+  expect_said(national, [], "\nINELIGIBLE (1)")
 }
 
 test "a title can't forge a line of the report" {
