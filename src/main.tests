@@ -343,23 +343,33 @@ fn is_cited(edition: EditionId, row: Int, report: Str) -> Bool {
   }
 }
 
+// Serves the world's catalogs for one run, and checks each row's list and citation.
+fn expect_as_modeled(world: World) {
+  Peers.needs_exact_names = true
+  Peers.national = world.cards.filter(card => card.source is :national).map(card => card.sent())
+  Peers.publishers = world.cards.filter(card => card.source is :publishers).map(card => card.sent())
+  verdicts = enter_all(world)
+  run = run_command("entries --period {model.period}")
+  expect run.exit_code == 0
+  for at, (list, deciding) in verdicts {
+    expect lists_with(at + 2, run.stdout) == [list]
+    expect list == "DOUBTFUL" or deciding.any(edition => is_cited(edition, at + 2, run.stdout))
+  }
+}
+
 test "each book is printed once, in the model's list, with an edition that bears that out" (
   seed: u64,
 ) {
   with_catalogs([], [], () => {
-    Peers.needs_exact_names = true
-    for world in model.worlds(seed, count: 3) {
-      Peers.national = world.cards.filter(card => card.source is :national).map(card => card.sent())
-      Peers.publishers =
-        world.cards.filter(card => card.source is :publishers).map(card => card.sent())
-      verdicts = enter_all(world)
-      run = run_command("entries --period {model.period}")
-      expect run.exit_code == 0
-      for at, (list, deciding) in verdicts {
-        expect lists_with(at + 2, run.stdout) == [list]
-        expect list == "DOUBTFUL" or deciding.any(edition => is_cited(edition, at + 2, run.stdout))
-      }
-    }
+    for world in model.worlds(seed, count: 3) { expect_as_modeled(world) }
+  })
+}
+
+test "a record counts for its ISBN however else it's found, even if it doesn't show it" (
+  seed: u64,
+) {
+  with_catalogs([], [], () => {
+    for world in model.worlds(seed, count: 3) { expect_as_modeled(world.with_hidden_isbns(seed)) }
   })
 }
 

@@ -66,6 +66,7 @@ pub data Card {
   authors: List<Author>,
   published: Published?,
   links: List<(Kind, Target)>,
+  hides_isbn: Bool = false,  // The catalog finds it by its ISBN, but sends one that can't be read.
 }
 
 // `entered` is the ISBN of the book that's entered, and `entrant` is the author that's given for
@@ -87,6 +88,11 @@ pub fn worlds(seed: u64, count: Size = 30) -> List<World> {
     cards[rng.below(cards.size)].isbn = 0
     World { cards, entrant: one_of(edit rng, Author.all) }
   })
+}
+
+pub fn World.with_hidden_isbns(self, seed: u64) -> World {
+  var rng = random.new(seed)
+  World { ..self, cards: @cards.map(card => Card { ..card, hides_isbn: rng.chance(0.3) }) }
 }
 
 fn one_of<T: Copy>(edit rng: random.Rng, choices: [T]) -> T { choices[rng.below(choices.size)] }
@@ -124,7 +130,7 @@ pub fn Card.sent(self) -> SentRecord {
   SentRecord {
     id: "{@id}",
     title: @title.written,
-    isbn: @isbn.map(n => number(n)),
+    isbn: @isbn.map(n => number(n) + if @hides_isbn { " (hbk.)" } else { "" }),
     authors: @authors.map(author => copy author.written),
     format: none,
     published: @published.map(date => copy date.written),
@@ -268,8 +274,16 @@ pub fn Card.answers(self, source: Source, query: Query) -> Bool {
   }
 }
 
+// A hidden ISBN is known once the card's own catalog has been asked for it.
+fn Card.as_seen(self, asked: Asked) -> Card {
+  is_known = not @hides_isbn or (@isbn is some(n) and asked.has((@source, :isbn(number(n)))))
+  Card { ..self, isbn: if is_known { @isbn } else { none } }
+}
+
 pub fn found_by(asked: Asked, cards: [Card]) -> List<Card> {
-  cards.filter(card => asked.any(((source, query)) => card.answers(source, query)))
+  cards
+    .filter(card => asked.any(((source, query)) => card.answers(source, query)))
+    .map(card => card.as_seen(asked))
 }
 
 fn worth_asking(found: [Card], entrant: Author, entered: Int) -> Asked {
