@@ -18,6 +18,7 @@
 
 ## Other rules that a user would notice
 - An entry is doubtful, and cites no edition, if it has no valid ISBN, if neither catalog has its ISBN, or if its search wasn't finished. It's also doubtful if the catalogs give its ISBN another title.
+- A record that a catalog returns for an ISBN is that edition's, unless it gives another valid ISBN.
 - A book that first appears after the prize period is ineligible. One that's announced for later in the period is eligible. A late book is doubtful if a suspected edition may not be late, even if that one is too old.
 - A book that appeared earlier in a collection is ineligible. If only another edition of that collection is old enough, it's doubtful, since the contents may have changed.
 - Dates for one edition that have a day in common narrow each other down, as 2026 and 2026-03-05 do. Disputed dates could mean any day from the earliest to the latest.

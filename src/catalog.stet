@@ -86,7 +86,14 @@ fn Catalog.all_pages(self, query: Query) -> List<Frozen<Record>> {
   var found = List<Frozen<Record>>(), cursors = Set<Text>(), cursor: Text? = none
   loop {
     page = @api.get_json<Page>(search.add_query_param("page", cursor))
-    for sent in page.editions { found.push(Frozen.of(sent.received_from(@source))) }
+    for sent in page.editions {
+      var record = sent.received_from(@source)
+
+      // A record needn't repeat the ISBN that it was found by.
+      if query is :isbn(number) and record.isbn is none { record.isbn = number }
+      found.push(Frozen.of(record))
+    }
+
     next = page.next else return found
     if next.is_empty() { return found }
     if not cursors.add(next) { fail error.new(502, "its pages go around in a circle") }

@@ -55,6 +55,45 @@ pub fn Record.edition_id(self) -> EditionId {
   if @isbn is some(number) { :isbn(number) } else { :record(@source, @id) }
 }
 
+// One record may come with an ISBN from one lookup, and without it from another. This gives each
+// copy that ISBN, so that the record isn't taken for two editions.
+pub fn with_known_isbns(all: [Frozen<Record>]) -> List<Frozen<Record>> {
+  claim result.size == all.size
+  claim every at, record in all {
+    result[at] == Frozen.of(Record { ..record, isbn: result[at].isbn })
+  }
+
+  claim every at, record in all {
+    if record.isbn is none
+        and all.any(other => other.key() == record.key() and other.isbn is not none) {
+      result[at].isbn is not none
+        and all.any(other => other.key() == record.key() and other.isbn == result[at].isbn)
+    } else {
+      result[at].isbn == record.isbn
+    }
+  }
+
+  var known = Map<(Source, Text), Isbn>()
+  for at, record in all {
+    invariant every key, number in known {
+      all.any(other => other.key() == key and other.isbn == number)
+    }
+
+    invariant every other in all[..at] {
+      if other.isbn is not none { known.has(other.key()) }
+    }
+
+    if record.isbn is some(number) { known[record.key()] = number }
+  }
+
+  all.map(record => {
+    if record.isbn is not none { return record }
+    Frozen.of(Record { ..record, isbn: known.get(record.key()) })
+  })
+}
+
+fn Record.key(self) -> (Source, Text) { (@source, @id) }
+
 type Id = Text where not it.is_blank(), "can't be blank"
 
 pub data SentLink is Json { relation: Text, id: Text?, isbn: Text? }

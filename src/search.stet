@@ -74,7 +74,7 @@ fn Search.advance(edit self, answers: [Answer]) {
 
   claim if not answers.any(answer => answer is :failed(_)) and @isbn is some(number) {
     @evidence is :traced(family)
-      and family == works.family_of(number, @author, Shelf.of(@found))
+      and family == works.family_of(number, @author, Shelf.of(records.with_known_isbns(@found)))
       and every lookup: Lookup {
         @pending.has(lookup)
           == (is_needed(lookup, family, @author) and not (old @asked).has(lookup))
@@ -96,7 +96,7 @@ fn Search.advance(edit self, answers: [Answer]) {
     }
   }
 
-  family = works.family_of(@isbn else return, @author, Shelf.of(@found))
+  family = works.family_of(@isbn else return, @author, Shelf.of(records.with_known_isbns(@found)))
   wanted = lookups_for(family, @author)
   for at, lookup in wanted {
     invariant every other: Lookup {
