@@ -197,6 +197,11 @@ test "a catalog needn't repeat the ISBN that it was asked for" {
   expect_said(national, [], "\nINELIGIBLE (1)")
 }
 
+test "an old namesake is noticed however its title is punctuated" {
+  old = book(2, each("Salt - A Novel", "Salt; a novel", "S.A.L.T."), "1998")
+  expect_said([book(1, "Salt: A Novel", "2027"), old], [], "only a matching title and author")
+}
+
 test "a title can't forge a line of the report" {
   forged = book(2, "Iron\nELIGIBLE\u{1b}", "1998", [link("retitled", 1)])
   expect_said([book(1, "Salt", "2027"), forged], [], "\"Iron\u{fffd}ELIGIBLE\u{fffd}\"")
