@@ -10,26 +10,35 @@ fn plain_words(text: Str) -> List<Text> {
     .filter_map(word => if word.is_empty() { none } else { some(copy word) })
 }
 
-// A title in a form for comparing. `subtitle` is empty if there's none.
-pub data TitleKey { main: Text, subtitle: Text }
+// The ways to spell a title for comparing, and those of them that leave no subtitle off.
+pub data TitleKey { spellings: List<Text>, whole: List<Text> }
 
 pub fn title_key(title: Str) -> TitleKey {
-  (main, subtitle) = title.cut(':')
-  words = plain_words(main)
-  TitleKey {
-    main: match words {
-      [] => main.trim()  // The title is all punctuation.
-      ["the" | "a" | "an", _, ..] => words[1..].join(" ")
-      else => words.join(" ")
-    },
-    subtitle: plain_words(subtitle else "").join(" "),
+  // Folding turns each dash into a hyphen, so a long one is marked first.
+  marked = text_search.fold(title.replace("—", ":")).replace(" - ", ":")
+  whole = spellings_of(marked)
+  var spellings = copy whole
+  for at, byte in marked.bytes {
+    if at > 0 and byte is ':' | ';' | '(' { spellings += spellings_of(marked[..at]) }
+  }
+
+  TitleKey { spellings, whole }
+}
+
+// Words are run together, since "U.S.A." is "USA". What looks like an article may be a part of the
+// title, as in "A to Z", so it's spelled both with and without that.
+fn spellings_of(title: Str) -> List<Text> {
+  words = plain_words(title)
+  match words {
+    [] => [title.trim()]  // The title is all punctuation.
+    ["the" | "a" | "an", _, ..] => [words.join(""), words[1..].join("")]
+    else => [words.join("")]
   }
 }
 
 // A subtitle is often left off, but two different ones are usually two volumes of a series.
 pub fn TitleKey.matches(self, other: TitleKey) -> Bool {
-  @main == other.main
-    and (@subtitle == other.subtitle or @subtitle.is_empty() or other.subtitle.is_empty())
+  @spellings.any(each => other.spellings.has(each) and (@whole.has(each) or other.whole.has(each)))
 }
 
 // Ignores the order of the names and any dates of birth, as in "Marsh, Ada, 1961-". Returns none if

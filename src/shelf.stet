@@ -94,10 +94,12 @@ pub spec fn Shelf.has_link(self, origin: EditionId, link: Link) -> Bool {
 }
 
 pub spec fn Shelf.has_called(self, title: TitleKey, author_key: Text, id: EditionId) -> Bool {
-  @by_title_and_author.get((title.main, author_key)) is some(candidates)
-    and any record in candidates {
-      record.title_key.matches(title) and record.edition_id() == id
-    }
+  any spelling in title.spellings {
+    @by_title_and_author.get((spelling, author_key)) is some(candidates)
+      and any record in candidates {
+        record.title_key.matches(title) and record.edition_id() == id
+      }
+  }
 }
 
 // The shelf has all that the records say, and nothing else.
@@ -143,23 +145,32 @@ fn by_edition(all: [Frozen<Record>]) -> Map<EditionId, List<Frozen<Record>>> {
   index
 }
 
+spec fn is_filed_under(record: Record, key: (Text, Text)) -> Bool {
+  record.title_key.spellings.has(key.0) and record.author_keys.has(key.1)
+}
+
+fn index_keys(record: Record) -> List<(Text, Text)> {
+  claim every key: (Text, Text) { result.has(key) == is_filed_under(record, key) }
+
+  record.title_key.spellings.flat_map(title => record.author_keys.map(author => (title, author)))
+}
+
 fn by_title_and_author(all: [Frozen<Record>]) -> Map<(Text, Text), List<Frozen<Record>>> {
   claim every key: (Text, Text), record: Frozen<Record> {
-    is_under(result, key, record)
-      == (all.has(record) and record.title_key.main == key.0 and record.author_keys.has(key.1))
+    is_under(result, key, record) == (all.has(record) and is_filed_under(record, key))
   }
 
   var index = Map<(Text, Text), List<Frozen<Record>>>()
   for at, each in all {
-    for done, author in each.author_keys {
+    keys = index_keys(each)
+    for done, next in keys {
       invariant every key: (Text, Text), record: Frozen<Record> {
         is_under(index, key, record)
-          == (record.title_key.main == key.0
-            and ((all[..at].has(record) and record.author_keys.has(key.1))
-              or (record == each and each.author_keys[..done].has(key.1))))
+          == ((all[..at].has(record) and is_filed_under(record, key))
+            or (record == each and keys[..done].has(key)))
       }
 
-      index.get_or_insert((each.title_key.main, author), []).push(each)
+      index.get_or_insert(next, []).push(each)
     }
   }
 
@@ -264,6 +275,7 @@ pub fn Shelf.links_from(self, id: EditionId) -> List<Link> {
 pub fn Shelf.editions_called(self, title: TitleKey, author_key: Text) -> List<EditionId> {
   claim every id: EditionId { result.has(id) == @has_called(title, author_key, id) }
 
-  candidates = @by_title_and_author.get((title.main, author_key)) else return []
+  candidates =
+    title.spellings.flat_map(spelling => @by_title_and_author.get((spelling, author_key)) else [])
   candidates.filter(record => record.title_key.matches(title)).map(record => record.edition_id())
 }

@@ -219,6 +219,10 @@ fn walk(entered: Isbn, author: Str, shelf: Shelf) -> List<Visit> {
 
     prove every to in reached { leads_to(from, to, author, shelf) }
     prove every to: Visit {
+      if is_namesake(from, to, author, shelf) { seen.has(to) or reached.has(to) }
+    }
+
+    prove every to: Visit {
       if leads_to(from, to, author, shelf) { seen.has(to) or reached.has(to) }
     }
 
