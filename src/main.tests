@@ -6,7 +6,6 @@ import server/scenarios {
   start_command, write_file,
 }
 import ./model { World }
-import ./names
 import ./records { EditionId, SentRecord }
 import ./samples { book, link, link_by_id, number }
 
@@ -51,7 +50,7 @@ fn is_asked_for(record: SentRecord, query: Map<Text, Text>, needs_exact_names: B
   if query.get("isbn") is some(isbn) { return (record.isbn else "").starts_with(isbn) }
   author = query.get("author") else panic("a search is by id, ISBN or author")
   if needs_exact_names { return record.authors.has(author) }
-  record.authors.any(each => names.author_key(each) == names.author_key(author))
+  record.authors.any(each => author.words().all(word => each.contains(word)))
 }
 
 fn with_catalogs(national: [SentRecord], publishers: [SentRecord], scene: fn()) {
@@ -200,6 +199,12 @@ test "a catalog needn't repeat the ISBN that it was asked for" {
 test "an old namesake is noticed however its title is punctuated" {
   old = book(2, each("Salt - A Novel", "Salt; a novel", "S.A.L.T."), "1998")
   expect_said([book(1, "Salt: A Novel", "2027"), old], [], "only a matching title and author")
+}
+
+test "an old namesake is noticed however its author's birth is written" {
+  author = each("Marsh, Ada, b. 1961", "Ada Marsh (born 1961)", "Marsh, Ada, 1961 May 3-")
+  old = SentRecord { ..book(2, "Salt", "1998"), authors: [author] }
+  expect_said([old], [book(1, "Salt", "2027")], "only a matching title and author")
 }
 
 test "a title can't forge a line of the report" {
