@@ -44,3 +44,28 @@ test "no way of writing them makes two volumes match, or a title and a longer on
     punctuated(edit rng, ["x"] + main + ["road"], marks),
   )
 }
+
+// ## Authors as different catalogs might write them
+
+// Some of these names look like the words in a date.
+const people: List<(Str, Str)> = [
+  ("Ada", "Marsh"),
+  ("Ada B.", "Marsh"),
+  ("C. D.", "Voss"),
+  ("May", "Born"),
+  ("bo b.", "lind"),
+]
+
+test "an author is known by the name alone, whatever dates follow it" {
+  (given, family) = each(people)
+  name = each("{given} {family}", "{family}, {given},")
+  before = each("", "b. ", "b.", "born ", "d. ", "died ", "b. ca. ", "approximately ", "fl. ")
+  date = each("1961", "1961?-", "1961–2020", "1961 May 3-", "3 May 1961", "1961 or 1962-ca. 2020")
+  key = author_key(each("{name} {before}{date}", "{name} ({before}{date})"))
+  expect key == plain_words("{given} {family}").sorted().join(" ")
+}
+
+test "a name that runs into its dates keeps its last initial" {
+  expect author_key("Marsh, Ada B. 1961-") == author_key("Ada B. Marsh")
+  expect author_key("Born, May 1961-") == author_key("May Born")
+}
