@@ -24,7 +24,7 @@
 - Dates for one edition that have a day in common narrow each other down, as 2026 and 2026-03-05 do. Disputed dates could mean any day from the earliest to the latest.
 - An edition could be from any day if none of its records has a date, if any has one that can't be read (such as c1998, 0000 or 9999), or if a link names it and no record is found. That keeps a book from being eligible.
 - Titles match whatever their case, accents, spaces, punctuation and leading "a", "an" or "the". A subtitle begins at a colon, a semicolon, a dash or a "(". It may be left off, but two different subtitles don't match.
-- Authors match whatever the order of their names and any dates of birth. Initials don't match full names.
+- Authors match whatever the order of their names and any dates of birth, such as "1961-", "b. 1961" or "1961 May 3-". Initials don't match full names.
 - A link that only the other edition has is found by searching for the author's books. So it's missed if that edition doesn't list an author of this work.
 - A work that's entered twice is listed twice, and each row is flagged with the other.
 - Each list is in the order of the file, and names entries by their spreadsheet rows. Empty rows and other columns are ignored. A row with the wrong number of cells stops the run.

@@ -44,8 +44,30 @@ pub fn TitleKey.matches(self, other: TitleKey) -> Bool {
 // Ignores the order of the names and any dates of birth, as in "Marsh, Ada, 1961-". Returns none if
 // that leaves no name.
 pub fn author_key(author: Str) -> Text? {
-  names = plain_words(author).filter(word => not word.bytes.all(byte => byte.is_digit()))
+  names = unicode.split_where(author, c => c is ',' | '(').flat_map(part => undated_words(part))
   if names.is_empty() { none } else { names.sorted().join(" ") }
+}
+
+// These only count in lower case, since "B." is an initial and "Born" is a name.
+const date_marks: List<Str> = ["b", "born", "d", "died", "c", "ca", "approximately", "fl"]
+
+fn is_number(word: Str) -> Bool { word.bytes.all(byte => byte.is_digit()) }
+
+// Leaves out each number, the marks that lead up to it, and a word between two, as in "3 May 1961".
+fn undated_words(part: Str) -> List<Text> {
+  words = unicode
+    .split_where(part, c => c.is_space() or c is '.' | '-' | '–' | '?' | ')')
+    .filter(word => not word.is_empty())
+  var kept = List<Text>(), is_in_date = false
+  for at, word in reverse words {
+    is_after_number = at > 0 and is_number(words[at - 1])
+    is_in_date = is_number(word) or (is_in_date and (date_marks.has(word) or is_after_number))
+    if not is_in_date {
+      kept += plain_words(word).filter(each => not is_number(each))
+    }
+  }
+
+  kept
 }
 
 fn titles_match(a: Str, b: Str) -> Bool { title_key(a).matches(title_key(b)) }
