@@ -20,6 +20,7 @@ shared type Catalogs {
   refused_call: Int? = none,
   needs_exact_names: Bool = false,
   leaves_out_isbns: Bool = false,
+  always_sends_next: Bool = false,
 }
 
 // Each page has two records, so that most searches by author take several.
@@ -37,8 +38,9 @@ Catalogs is Peers {
       })
 
     start = (request.query.get("page") else "0").to_int() else panic("the page is one of ours")
-    var page = json.object().raw("editions", json.encode(found[start..].first_items(2)))
-    if start + 2 < found.size { page = page.put("next", "{start + 2}") }
+    var page =
+      json.object().raw("editions", json.encode(found[min(start, found.size)..].first_items(2)))
+    if start + 2 < found.size or @always_sends_next { page = page.put("next", "{start + 2}") }
     FakeResponse { body: page.finish() }
   }
 }
@@ -287,6 +289,15 @@ test "a catalog that's down leaves every book doubtful" {
     expect run.stderr.ends_with(
       "eligibility: a catalog didn't answer, which left 4 entries doubtful\n"
     )
+  })
+}
+
+test "a catalog whose pages never end doesn't keep the run from ending" {
+  with_catalogs([book(1, "Salt", "2027")], [], () => {
+    Peers.always_sends_next = true
+    enter([(1, "Salt")])
+    expect start_command("entries").wait_for_exit(2s) == 1
+    expect Peers.calls < 100
   })
 }
 
