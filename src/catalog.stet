@@ -77,6 +77,9 @@ fn Catalog.all_pages(self, query: Query) -> List<Frozen<Record>> {
   // The pages that came before a failure never pass for the whole answer.
   claim if succeeds { web.Client.get_json never failed _ }
 
+  // Whatever a catalog answers, it can't keep a lookup going for ever.
+  claim web.Client.get_json.calls.size <= 10_000
+
   search: Url = match query {
     :isbn(number) => "/editions?isbn={number}"
     :id(id) => "/editions?id={id}"
