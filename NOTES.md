@@ -29,3 +29,4 @@
 - A work that's entered twice is listed twice, and each row is flagged with the other.
 - Each list is in the order of the file, and names entries by their spreadsheet rows. Empty rows and other columns are ignored. A row with the wrong number of cells stops the run.
 - Each catalog gets four calls at once. A call is tried up to three times, for 10 seconds each. Once 16 lookups in a row have failed, that catalog is taken to be down for the rest of the run.
+- A lookup fails if its pages go around in a circle, if ten in a row bring no new record and there are still more, or if there are more than 10,000.

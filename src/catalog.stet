@@ -12,6 +12,10 @@ const calls_at_once = 4
 // entries would wait for hours on one that hangs.
 const failures_until_down = 16
 
+// A lookup fails rather than read more pages than this, or this many in a row with no new record.
+const max_pages = 10_000
+const max_idle_pages = 10
+
 pub type Query = isbn(Isbn) | id(Text) | author(Text)
 
 table Query.subject(self) -> Text {
@@ -87,9 +91,14 @@ fn Catalog.all_pages(self, query: Query) -> List<Frozen<Record>> {
   }
 
   var found = List<Frozen<Record>>(), cursors = Set<Text>(), cursor: Text? = none
-  loop {
+  var ids = Set<Text>(), idle_pages = 0
+  for pages in 0..max_pages {
+    invariant web.Client.get_json.calls.size == pages
+
     page = @api.get_json<Page>(search.add_query_param("page", cursor))
+    idle_pages += 1
     for sent in page.editions {
+      if ids.add(sent.id) { idle_pages = 0 }
       var record = sent.received_from(@source)
 
       // A record needn't repeat the ISBN that it was found by.
@@ -100,6 +109,9 @@ fn Catalog.all_pages(self, query: Query) -> List<Frozen<Record>> {
     next = page.next else return found
     if next.is_empty() { return found }
     if not cursors.add(next) { fail error.new(502, "its pages go around in a circle") }
+    if idle_pages == max_idle_pages { fail error.new(502, "its pages go on with nothing new") }
     cursor = next
   }
+
+  fail error.new(502, "it has too many pages")
 }

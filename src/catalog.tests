@@ -33,6 +33,31 @@ test "a bad page spoils the whole answer" {
   expect ask_twice(edit http).starts_with("the national catalog failed on the books of Ada & Bo: ")
 }
 
+// Returns `count` pages that each have a cursor of their own, and then a last one.
+fn pages(count: Size, editions: fn(Int) -> Text) -> web.FakeHttp {
+  replies = List.filled_by(
+    count,
+    n => web.reply(200, "\{\"editions\": [{editions(n)}], \"next\": \"{n}\"\}"),
+  )
+  web.FakeHttp { replies: replies + [web.reply(200, iron)] }
+}
+
+fn tin(id: Int) -> Text { "\{\"id\": \"{id}\", \"title\": \"Tin\"\}" }
+
+test "nine pages in a row may bring nothing new, but not ten" {
+  gap = each(9, 10)
+  idle = each("", tin(0))
+  var http = pages(30, n => if n % (gap + 1) == 0 { tin(n) } else { idle })
+  expect ask_twice(edit http).ends_with(if gap == 9 { "Tin Iron" } else { "with nothing new" })
+}
+
+test "a lookup may take 10,000 pages, but no more" {
+  (before_last, ending) = each((9_999, "Tin Iron"), (10_000, "it has too many pages"))
+  var http = pages(before_last, n => tin(n))
+  expect ask_twice(edit http).ends_with(ending)
+  expect http.sent.size == 10_000
+}
+
 test "a catalog that keeps failing is left alone" {
   var http = web.FakeHttp { replies: List.filled_by(100, _ => web.reply(404)) }
   var catalog = at(:publishers, "https://catalog.example")
