@@ -187,6 +187,16 @@ test "two editions of one work are both listed, and point to each other" {
   )
 }
 
+test "both rows of a work are flagged, even if only one's search finds the other" {
+  paperback = book(2, "Salt", "2027", [link("other_format", 1)], author: "A. Marsh")
+  with_catalogs([book(1, "Salt", "2027"), paperback], [], () => {
+    enter([(1, "Salt"), (2, "Salt")])
+    report = run_command("entries").stdout
+    expect report.contains("Entered twice: row 2 is the same work")
+    expect report.contains("Entered twice: row 3 is the same work")
+  })
+}
+
 test "a record that's returned for an ISBN counts, even if its own can't be read" {
   old = SentRecord { ..book(1, "Salt", "1998", author: "Marsh, A."), isbn: "{number(1)} (hbk.)" }
   expect_said([old], [book(1, "Salt", "2027")], "the records disagree on that edition's date")
