@@ -351,17 +351,27 @@ test "whichever calls fail, no book gets a wrong verdict" {
 
 // ## Random catalogs
 
-// Enters each ISBN of the world, and returns what the model says of each row, from row 2 on.
-fn enter_all(world: World) -> List<(Text, List<EditionId>)> {
-  var file = "title,author,isbn\n", verdicts = List<(Text, List<EditionId>)>()
+// What the model says of one row.
+data Modeled { list: Text, deciding: List<EditionId>, work: Set<EditionId> }
+
+// Enters each ISBN of the world, from row 2 on.
+fn enter_all(world: World) -> List<Modeled> {
+  var file = "title,author,isbn\n", rows = List<Modeled>()
   for entered in 0..model.isbn_count {
     title = world.cards.last_where(card => card.isbn == entered)?.title else :salt
     file += "{title.written},\"{world.entrant.written}\",{number(entered)}\n"
-    verdicts.push(World { ..world, entered }.verdict(title))
+    own = World { ..world, entered }
+    (list, deciding) = own.verdict(title)
+    rows.push(Modeled { list, deciding, work: own.work(title) })
   }
 
   write_file("entries", file)
-  verdicts
+  rows
+}
+
+fn is_flagged_with(other: Int, row: Int, report: Str) -> Bool {
+  (_, some(rest)) = report.cut_text("\nRow {row}:") else return false
+  rest.cut_text("\n\n").0.contains("Entered twice: row {other} ")
 }
 
 fn is_cited(edition: EditionId, row: Int, report: Str) -> Bool {
@@ -374,17 +384,21 @@ fn is_cited(edition: EditionId, row: Int, report: Str) -> Bool {
   }
 }
 
-// Serves the world's catalogs for one run, and checks each row's list and citation.
+// Serves the world's catalogs for one run, and checks each row's list, citation and twins.
 fn expect_as_modeled(world: World) {
   Peers.needs_exact_names = true
   Peers.national = world.cards.filter(card => card.source is :national).map(card => card.sent())
   Peers.publishers = world.cards.filter(card => card.source is :publishers).map(card => card.sent())
-  verdicts = enter_all(world)
+  rows = enter_all(world)
   run = run_command("entries --period {model.period}")
   expect run.exit_code == 0
-  for at, (list, deciding) in verdicts {
+  for at, Modeled { list, deciding, work } in rows {
     expect lists_with(at + 2, run.stdout) == [list]
     expect list == "DOUBTFUL" or deciding.any(edition => is_cited(edition, at + 2, run.stdout))
+    for other_at, other in rows {
+      is_twin = other_at != at and work.has_any(other.work)
+      expect is_flagged_with(other_at + 2, at + 2, run.stdout) == is_twin
+    }
   }
 }
 

@@ -328,12 +328,24 @@ fn possible_months(cards: [Card]) -> List<Int> {
   )
 }
 
+fn World.is_identified(self, found: [Card], title: Title) -> Bool {
+  found.any(card => card.isbn == @entered and titles_match(card.title, title))
+}
+
+// The editions that are known to be the work of an entry with this title.
+pub fn World.work(self, title: Title) -> Set<EditionId> {
+  found = found_by(@lookups(), @cards)
+  if not @is_identified(found, title) { return Set() }
+  Set.of(
+    ties(found, @entrant, @entered)
+      .filter_map((id, tie) => if tie is "same_text" | "translation" { some(id) } else { none })
+  )
+}
+
 // Returns the list for an entry with this title, and the editions that would bear that out.
 pub fn World.verdict(self, title: Title) -> (Text, List<EditionId>) {
   found = found_by(@lookups(), @cards)
-  if not found.any(card => card.isbn == @entered and titles_match(card.title, title)) {
-    return ("DOUBTFUL", [])
-  }
+  if not @is_identified(found, title) { return ("DOUBTFUL", []) }
 
   editions = ties(found, @entrant, @entered).map((id, tie) => Dated {
     id,
