@@ -12,15 +12,15 @@ pub type Flag =
   | disputed(Edition)
   | also_entered(Int)  // the row of another entry of the same work
 
-// The rows in which each edition was entered.
+// The rows in which each edition's work was entered. A link may be found from only one of its ends,
+// so two entries are compared by all their editions, and not just the entered ones.
 pub type EnteredRows = Map<EditionId, List<Int>>
 
 pub fn entered_rows(all: [Ruling]) -> EnteredRows {
   var rows = EnteredRows()
   for ruling in all {
-    if ruling.grounds is :dated(family, _) {
-      rows.get_or_insert(family[0].edition.id, []).push(ruling.entry.row)
-    }
+    :dated(family, _) = ruling.grounds else continue
+    for id in work_of(family) { rows.get_or_insert(id, []).push(ruling.entry.row) }
   }
 
   rows
@@ -45,12 +45,16 @@ pub fn of(row: Int, family: Family, entered: EnteredRows) -> List<Flag> {
     }
   }
 
-  work = family.filter(relative => relative.tie.is_same_work())
-  for other in work.flat_map(relative => entered.get(relative.edition.id) else []).sorted() {
+  rows = Set.of(work_of(family).flat_map(id => entered.get(id) else []))
+  for other in rows.keys().sorted() {
     if other != row { flags.push(:also_entered(other)) }
   }
 
   flags
+}
+
+fn work_of(family: Family) -> List<EditionId> {
+  family.filter(relative => relative.tie.is_same_work()).map(relative => relative.edition.id)
 }
 
 fn is_same_text(tie: Tie) -> Bool { tie.kinship is :same_text and not tie.is_collection }
