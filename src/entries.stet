@@ -51,6 +51,15 @@ test "semicolons may separate the cells" {
   expect parse("title;author;isbn\nSalt;Marsh, Ada;1\n")[0].author == "Marsh, Ada"
 }
 
+test "other columns may share a name, and an empty row may be of any length" {
+  text = each(
+    "title,notes,author,isbn,Notes\n\nSalt,,Ada,1,\n",
+    "title,author,isbn\n \nSalt,Ada,1\n",
+    ",,\ntitle,author,isbn\nSalt,Ada,1\n",
+  )
+  expect parse(text) == [Entry { row: 3, title: "Salt", author: "Ada", isbn: "1" }]
+}
+
 test "a file that might lose an entry is refused" {
   expect parse("title,author\nSalt,Ada\n") fails MissingColumn { name: "isbn" }
   expect parse("") fails MissingColumn { name: "title" }
