@@ -27,6 +27,6 @@
 - Authors match whatever the order of their names and any dates of birth, such as "1961-", "b. 1961" or "1961 May 3-". Initials don't match full names.
 - A link that only the other edition has is found by searching for the author's books. So it's missed if that edition doesn't list an author of this work.
 - A work that's entered twice is listed twice. Each row is flagged with the other if their searches reach an edition of it in common. An entry that isn't judged on its dates gets no flags.
-- Each list is in the order of the file, and names entries by their spreadsheet rows. Empty rows and other columns are ignored. A row with the wrong number of cells stops the run.
+- Each list is in the order of the file, and names entries by their spreadsheet rows. Empty rows and other columns are ignored. Any other row with the wrong number of cells stops the run, and so does a second title, author or isbn column.
 - Each catalog gets four calls at once. A call is tried up to three times, for 10 seconds each. Once 16 lookups in a row have failed, that catalog is taken to be down for the rest of the run.
 - A lookup fails if its pages go around in a circle, if ten in a row bring no new record and there are still more, or if there are more than 10,000.

@@ -13,16 +13,18 @@ MissingColumn is Shown {
 }
 
 pub fn parse(text: Str) -> List<Entry> {
-  var reader = csv.named_reader(text, csv.guess_separator(text))
-  reader.rename_columns(name => name.trim().lower_ascii())
-  title = column(reader.names, "title")
-  author = column(reader.names, "author")
-  isbn = column(reader.names, "isbn")
+  var reader = csv.reader(text, separator_of(text))
+  names = next_names(edit reader)
+  title = column(names, "title", reader.line)
+  author = column(names, "author", reader.line)
+  isbn = column(names, "isbn", reader.line)
 
   var entries = List<Entry>()
-  while reader.next() {
-    cells = reader.row.map(cell => copy unicode.trim(cell))
-    if cells.all(cell => cell.is_empty()) { continue }
+  while next_cells(edit reader) is some(cells) {
+    if cells.size != names.size {
+      fail csv.ParseError { line: reader.line, kind: :wrong_cell_count }
+    }
+
     entries.push(Entry {
       row: reader.row_number,
       title: cells[title],
@@ -34,7 +36,36 @@ pub fn parse(text: Str) -> List<Entry> {
   entries
 }
 
-fn column(names: [Text], name: Str) -> Size {
+const separators: List<csv.Separator> = [',', ';', '\t', '|']
+
+// The headings decide, since other rows can mislead a guess. The guess only serves to say what's
+// wrong with a file that lacks them.
+fn separator_of(text: Str) -> csv.Separator {
+  for separator in separators {
+    var reader = csv.reader(text, separator)
+    names = next_names(edit reader) catch _ { continue }
+    if names.has("title") and names.has("author") and names.has("isbn") { return separator }
+  }
+
+  csv.guess_separator(text)
+}
+
+fn next_names(edit reader: csv.Reader) -> List<Text> {
+  (next_cells(edit reader) else []).map(name => name.lower_ascii())
+}
+
+// Reads on to the next row that isn't empty.
+fn next_cells(edit reader: csv.Reader) -> List<Text>? {
+  while reader.next() {
+    cells = reader.row.map(cell => copy unicode.trim(cell))
+    if cells.any(cell => not cell.is_empty()) { return cells }
+  }
+
+  none
+}
+
+fn column(names: [Text], name: Str, line: Size) -> Size {
+  if names.count(each => each == name) > 1 { fail csv.ParseError { line, kind: :duplicate_column } }
   names.find_where(each => each == name) else fail MissingColumn { name }
 }
 

@@ -54,3 +54,10 @@ test "a column that's needed can't be there twice" {
     ..,
   }
 }
+
+test "commas and line breaks in the cells don't hide the separator" {
+  text = "isbn\t\tauthor\ttitle\tnotes\tnotes\r\n"
+    + "1\t\"a;b\"\t\"Marsh, Ada\"\t\"Salt\"\t\"two\nlines\"\t\"Marsh, Ada\"\r\n"
+    + "2\t\"Marsh, Ada\"\t\"two\nlines\"\t\"\"\t\"Marsh, Ada\"\t\"two\nlines\""
+  expect parse(text).map(entry => entry.author) == ["Marsh, Ada", "two\nlines"]
+}
