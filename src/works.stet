@@ -140,7 +140,8 @@ fn titles_and_authors(edition: Edition, entered_author: Str) -> List<(TitleKey, 
 
   var authors = edition.records.flat_map(record => record.author_keys)
   if names.author_key(entered_author) is some(name) { authors.push(name) }
-  edition.records.flat_map(record => authors.map(name => (record.title_key, name)))
+  distinct = Set.of(authors).keys()
+  edition.records.flat_map(record => distinct.map(name => (record.title_key, name)))
 }
 
 // Returns the namesakes under each title and author that isn't yet in `searched`, and adds those.
