@@ -47,13 +47,13 @@ A record needs only its `id` and `title`. `published` is a year, a month, a day,
 Proved:
 - **The lists.** Each entry that was read goes into exactly one list, in the order of the file, and is ruled on its own evidence, which was traced from its own ISBN. Reading the file, handing that evidence to the judging and printing the lists are only tested.
 - **The verdicts.** Given the editions that were found and the days that each could have come out on, "eligible" and "ineligible" are true whichever of those days are the real ones. The edition that's cited is no mere suspect, and each of its possible days bears the verdict out.
-- **No needless doubt.** If the search was finished and a catalog has the ISBN under the entered title, the dates decide. The book is ineligible if it's certainly in an edition from before the period, or if every edition is from after it. It's eligible if no edition can be from before the period, and it's certainly in one that was out by the end.
-- **An edition's date.** Every one of its records counts. Dates that agree leave just the days that they share. They're disputed exactly when two have no day in common, and then none is ruled out. One that can't be read leaves every day possible. Turning a written date into days is only tested.
+- **When the dates decide.** If the search was finished and a catalog has the ISBN under the entered title, the dates decide. The book is ineligible if it's certainly in an edition from before the period, or if every edition is from after it. It's eligible if no edition can be from before the period, and it's certainly in one that was out by the end. Any other book is doubtful, even one that could only be too early or too late.
+- **An edition's date.** Every one of its records counts. Dates that agree leave just the days that they share. They're disputed exactly when two have no day in common, and then none is ruled out. One that can't be read leaves every day possible. Turning a written date into days, and giving a record the ISBN that it was returned for, are only tested.
 - **Which editions are one work.** Among the records that were found, editions are the same work exactly when links between formats, titles or languages join them. A matching title or a shared collection never does it. Only the work and the collections around it are certain.
 - **Which editions are suspects.** The walk reaches every piece, namesake, other edition of a collection and target of an unknown link that its steps allow, and no others, and keeps each edition's closest tie. Reading a record and its links from JSON, whether two titles or two authors match, and which of two doubts is the closer, are only tested.
-- **What gets looked up.** No book is judged on its dates until its search has asked both catalogs for the ISBN of each edition that was reached, for the entrant's author, and for each author of those editions other than collections. A record that's known only by its id is asked for in its own catalog. Making the calls, and handing each answer to the lookup that it belongs to, are only tested. An edition that none of those lookups returns can still be missed, as NOTES.md says.
-- **Catalogs that fail.** A lookup fails if any of its pages does. A search that's handed a failed lookup ends for good, and makes its book doubtful. Passing the failure from one to the other is only tested, with catalogs that refuse, hang and drop calls.
+- **What gets looked up.** No book is judged on its dates until its search has asked both catalogs for the ISBN of each edition that was reached, for the entrant's author, and for each author of those editions other than collections. A record that's known only by its id is asked for in its own catalog. Making the calls, and handing each answer to the lookup that it belongs to, are only tested. An edition that none of those lookups returns, such as an anthology that lists only its editor, can still be missed, and the book is then judged without it.
+- **Catalogs that fail.** A lookup fails if any of its pages does, and never asks for more than 10,000. A search that's handed a failed lookup ends for good, and makes its book doubtful. Passing the failure from one to the other is only tested, with catalogs that refuse, hang and drop calls.
 
 These proofs are about runs that finish. That the search ends and the program doesn't panic is only tested. It's checked on every call that the editions found for an entry begin with the work itself.
 
-Also only tested: reading ISBNs, the timeouts and retries, the flags and the wording of the report. src/model.tests is a plain model of the whole job. On random catalogs, the tests compare it with the lookups that are made, each edition's tie, and the lists and citations that are printed. One test runs a thousand entries through the built program.
+Also only tested: reading ISBNs, the timeouts and retries, the flags and the wording of the report. src/model.tests is a plain model of the whole job. On random catalogs, the tests compare it with the lookups that are made, each edition's tie, and the lists, citations and "Entered twice" flags that are printed. One test runs a thousand entries through the built program.
