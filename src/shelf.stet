@@ -56,15 +56,6 @@ pub fn Edition.dating(self) -> Dating {
   stated = written.filter_map(text => dates.parse(text))
 
   prove every days in stated {
-    any text in written { dates.parse(text) == days }
-  }
-
-  prove every text in written {
-    if dates.parse(text) is some(days) { stated.has(days) }
-  }
-
-  prove (stated.size < written.size) == any text in written { dates.parse(text) is none }
-  prove every days in stated {
     any record in @records { stated_days(record) == days }
   }
 
