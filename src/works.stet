@@ -214,8 +214,16 @@ fn walk(entered: Isbn, author: Str, shelf: Shelf) -> List<Visit> {
     from = visits[done]
     var reached = linked_from(from, shelf)
     if from.tie.after(:same_title_and_author) is some(tie) {
-      reached += new_namesakes(shelf.edition(from.id), author, shelf, edit searched)
-        .map(id => Visit { id, tie })
+      namesakes = new_namesakes(shelf.edition(from.id), author, shelf, edit searched)
+      prove tie == Tie { kinship: :namesake, is_collection: false }
+      prove every title: TitleKey, name: Text, id: EditionId {
+        if searched.has((title, name)) and shelf.has_called(title, name, id) {
+          seen.has(Visit { id, tie }) or namesakes.has(id)
+        }
+      }
+
+      reached += namesakes.map(id => Visit { id, tie })
+      prove every id in namesakes { reached.has(Visit { id, tie }) }
     }
 
     prove every to in reached { leads_to(from, to, author, shelf) }
