@@ -215,7 +215,8 @@ fn walk(entered: Isbn, author: Str, shelf: Shelf) -> List<Visit> {
     var reached = linked_from(from, shelf)
     if from.tie.after(:same_title_and_author) is some(tie) {
       namesakes = new_namesakes(shelf.edition(from.id), author, shelf, edit searched)
-      prove tie == Tie { kinship: :namesake, is_collection: false }
+      prove from.tie.is_same_work() and tie == Tie { kinship: :namesake, is_collection: false }
+      prove every id in namesakes { is_namesake(from, Visit { id, tie }, author, shelf) }
       prove every title: TitleKey, name: Text, id: EditionId {
         if searched.has((title, name)) and shelf.has_called(title, name, id) {
           seen.has(Visit { id, tie }) or namesakes.has(id)
